@@ -1,0 +1,79 @@
+// What one measurement says about the stopping distance at other speeds.
+
+import ./measurement { Measurement, Millimetres, MillimetresPerSecond }
+
+// A straight line up to a measurement, from the next slower speed that was measured with the same
+// payload. After the measurement it stays level, since going faster never shortens a stop.
+pub data Ramp { start_speed: MillimetresPerSecond, start_distance: Millimetres, end: Measurement }
+  where start_speed <= end.speed and start_distance <= end.distance
+
+// Starts from standing still if nothing slower was measured with this payload.
+pub fn Ramp.up_to(end: Measurement, measurements: [Measurement]) -> Ramp {
+  claim result.end == end and result.follows(measurements)
+
+  var start_speed: MillimetresPerSecond = 0, longest: Millimetres = 0
+  for other in measurements {
+    if other.payload == end.payload and other.speed < end.speed {
+      start_speed = max(start_speed, other.speed)
+      longest = max(longest, other.distance)
+    }
+  }
+
+  // If a slower run took longer to stop, its own ramp is the higher one, and this one is level.
+  Ramp { start_speed, start_distance: min(longest, end.distance), end }
+}
+
+// Returns 0 up to the start, which is left to the slower measurements' ramps.
+pub fn Ramp.distance_at(self, speed: MillimetresPerSecond) -> Millimetres {
+  claim result <= @end.distance
+  claim if speed >= @end.speed { result == @end.distance }
+
+  // In between, it's the first whole millimetre that isn't below the line.
+  claim if @start_speed < speed < @end.speed {
+    covers_line(result, speed, @start_speed, @start_distance, @end)
+      and not covers_line(result - 1, speed, @start_speed, @start_distance, @end)
+  }
+
+  if speed >= @end.speed { return @end.distance }
+  if speed <= @start_speed { return 0 }
+  rise = @end.distance - @start_distance
+  @start_distance + (rise * (speed - @start_speed)).ceil_div(@end.speed - @start_speed)
+}
+
+pub proof fn ramp_never_falls(
+  ramp: Ramp,
+  slower: MillimetresPerSecond,
+  faster: MillimetresPerSecond,
+) {
+  require slower <= faster
+
+  claim ramp.distance_at(slower) <= ramp.distance_at(faster)
+}
+
+// Whether a distance at some speed is on or above the exact line from a start to a measurement.
+pub spec fn covers_line(
+  distance: Int,
+  speed: Int,
+  start_speed: Int,
+  start_distance: Int,
+  end: Measurement,
+) -> Bool {
+  distance * (end.speed - start_speed)
+    >= start_distance * (end.speed - speed) + end.distance * (speed - start_speed)
+}
+
+// Whether the ramp starts at the next slower speed that was measured with its payload, and no lower
+// than the slower runs, as far as its own distance allows.
+pub spec fn Ramp.follows(self, measurements: [Measurement]) -> Bool {
+  (@start_speed == 0
+      or any other in measurements { precedes(other, @end) and other.speed == @start_speed })
+    and every other in measurements {
+      if precedes(other, @end) {
+        other.speed <= @start_speed and min(other.distance, @end.distance) <= @start_distance
+      }
+    }
+}
+
+pub spec fn precedes(a: Measurement, b: Measurement) -> Bool {
+  a.payload == b.payload and a.speed < b.speed
+}
