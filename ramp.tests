@@ -1,6 +1,4 @@
-fn run(speed: MillimetresPerSecond, distance: Millimetres, payload: Int = 0) -> Measurement {
-  Measurement { speed, payload, distance }
-}
+import ./helpers { run }
 
 test "a ramp rounds up between its ends, and is level after them" {
   ramp = Ramp.up_to(run(103, 20), [run(100, 10)])

@@ -1,0 +1,110 @@
+// The upper envelope of a stopping-distance table: at each speed, the highest of its ramps.
+//
+// Each payload is interpolated by itself. If the rows were merged first, a light load's short stop
+// would pull the line down between two measurements of a heavy one.
+
+import ./measurement { Measurement, Millimetres, MillimetresPerSecond }
+import ./ramp { Ramp }
+
+// Why a table can't give a cap at any separation.
+pub type TableError = empty | never_moved(Int)
+
+TableError is Shown {
+  fn text(self) -> Text {
+    match self {
+      :empty => "the table has no measurements"
+      :never_moved(payload) => "payload {payload} was only measured at 0 mm/s"
+    }
+  }
+}
+
+pub type Envelope {
+  pub readonly measurements: List<Measurement>,
+  ramps: List<Ramp>,
+  // The fastest run of the payload whose measurements end first. The envelope ends there too.
+  pub readonly last: Measurement,
+}
+  claim @last.speed > 0 and is_last(@last, @measurements)
+  claim @ramps.size == @measurements.size
+  claim every row, ramp in @ramps {
+    ramp.end == @measurements[row] and ramp.follows(@measurements)
+  }
+
+// The rows may be in any order, and may repeat a speed. It takes time quadratic in their number.
+pub fn Envelope.new(measurements: [Measurement]) -> Envelope fails TableError {
+  claim if succeeds { result.measurements == measurements }
+  claim succeeds == (measurements.size > 0 and reaches(measurements, 1))
+
+  last = find_last(measurements) else fail :empty
+  if last.speed == 0 { fail :never_moved(last.payload) }
+  ramps = measurements.map(end => Ramp.up_to(end, measurements))
+  Envelope { measurements: copy measurements, ramps, last }
+}
+
+fn find_last(measurements: [Measurement]) -> Measurement? {
+  claim (result is none) == measurements.is_empty()
+  claim if result is some(last) { is_last(last, measurements) }
+
+  var last = fastest_like(try measurements.first(), measurements)
+  for run in measurements {
+    fastest = fastest_like(run, measurements)
+    if fastest.speed < last.speed { last = fastest }
+  }
+
+  last
+}
+
+// Returns the fastest run that has the same payload as this one.
+fn fastest_like(run: Measurement, measurements: [Measurement]) -> Measurement {
+  claim result == run or measurements.has(result)
+  claim result.payload == run.payload and is_fastest(result, measurements)
+
+  var fastest = run
+  for other in measurements {
+    if other.payload == run.payload and other.speed > fastest.speed { fastest = other }
+  }
+
+  fastest
+}
+
+// Returns none above the speed of `last`, where some payload's stopping distance isn't known.
+pub fn Envelope.stopping_distance(self, speed: MillimetresPerSecond) -> Millimetres? {
+  claim (result is not none) == reaches(@measurements, speed)
+
+  if speed > @last.speed { none } else { @highest_at(speed).distance_at(speed) }
+}
+
+// Returns the ramp that sets the envelope at a speed. A tie goes to the slower measurement.
+pub fn Envelope.highest_at(self, speed: MillimetresPerSecond) -> Ramp {
+  claim @ramps.has(result)
+  claim every ramp in @ramps { ramp.distance_at(speed) <= result.distance_at(speed) }
+
+  var highest = @ramps[0], longest = highest.distance_at(speed)
+  for row, ramp in @ramps {
+    invariant longest == highest.distance_at(speed)
+    invariant every earlier in 0..row { @ramps[earlier].distance_at(speed) <= longest }
+
+    distance = ramp.distance_at(speed)
+    if distance > longest or (distance == longest and ramp.end.speed < highest.end.speed) {
+      highest = ramp
+      longest = distance
+    }
+  }
+
+  highest
+}
+
+// Whether every payload in the table was measured at this speed or a higher one.
+pub spec fn reaches(measurements: [Measurement], speed: Int) -> Bool {
+  every run in measurements {
+    any other in measurements { other.payload == run.payload and other.speed >= speed }
+  }
+}
+
+spec fn is_fastest(run: Measurement, measurements: [Measurement]) -> Bool {
+  every other in measurements { other.payload != run.payload or other.speed <= run.speed }
+}
+
+spec fn is_last(run: Measurement, measurements: [Measurement]) -> Bool {
+  measurements.has(run) and is_fastest(run, measurements) and reaches(measurements, run.speed)
+}

@@ -1,0 +1,55 @@
+import ./helpers { SmallRun, model_distance, run, table_of }
+
+test "a table that could never give a cap is rejected" {
+  expect Envelope.new([]) fails :empty
+  expect Envelope.new([run(500, 100), run(0, 0, payload: 80)]) fails :never_moved(80)
+  expect "{TableError.empty}" == "the table has no measurements"
+  expect "{TableError.never_moved(80)}" == "payload 80 was only measured at 0 mm/s"
+}
+
+test "the worst of repeated runs counts, in any order" {
+  envelope = Envelope.new([run(1000, 580), run(500, 200), run(1000, 601), run(500, 190)])
+  expect envelope.stopping_distance(0) == 0
+  expect envelope.stopping_distance(500) == 200
+  expect envelope.stopping_distance(750) == 401
+  expect envelope.stopping_distance(1000) == 601
+}
+
+test "a lucky short stop doesn't make a dip" {
+  envelope = Envelope.new([run(500, 300), run(1000, 250), run(1500, 800)])
+  expect envelope.stopping_distance(1000) == 300
+  expect envelope.stopping_distance(1250) == 550
+  expect envelope.highest_at(1000).end == run(500, 300)
+}
+
+test "a light load's short stop doesn't hide a heavy load's long one" {
+  heavy = [run(500, 400, payload: 80), run(1500, 2000, payload: 80)]
+  envelope = Envelope.new(heavy + [run(1000, 450), run(1500, 900)])
+  expect envelope.stopping_distance(1000) == 1200
+}
+
+test "the envelope ends where the first payload's measurements do" {
+  envelope = Envelope.new([run(2000, 900), run(1500, 800, payload: 80)])
+  expect envelope.last == run(1500, 800, payload: 80)
+  expect envelope.stopping_distance(1500) == 800
+  expect envelope.stopping_distance(1501) is none
+}
+
+test "a distance that was measured at rest counts at every speed" {
+  envelope = Envelope.new([run(0, 30), run(100, 50)])
+  expect envelope.stopping_distance(0) == 30
+  expect envelope.stopping_distance(50) == 40
+}
+
+test "the envelope matches a plain model at every speed" (runs: List<SmallRun>) {
+  measurements = table_of(runs)
+  envelope = Envelope.new(measurements) catch _ {
+    expect measurements.is_empty() or model_distance(measurements, 1) is none
+    return
+  }
+
+  for speed in 0..=41 {
+    expect envelope.stopping_distance(speed).map(mm => Int(mm))
+      == model_distance(measurements, speed)
+  }
+}
