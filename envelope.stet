@@ -4,7 +4,7 @@
 // would pull the line down between two measurements of a heavy one.
 
 import ./measurement { Measurement, Millimetres, MillimetresPerSecond }
-import ./ramp { Ramp }
+import ./ramp { Ramp, ramp_never_falls }
 
 // Why a table can't give a cap at any separation.
 pub type TableError = empty | never_moved(Int)
@@ -74,8 +74,8 @@ pub fn Envelope.stopping_distance(self, speed: MillimetresPerSecond) -> Millimet
   if speed > @last.speed { none } else { @highest_at(speed).distance_at(speed) }
 }
 
-// Returns the ramp that sets the envelope at a speed. A tie goes to the slower measurement.
-pub fn Envelope.highest_at(self, speed: MillimetresPerSecond) -> Ramp {
+// Returns the ramp that sets the envelope at a speed.
+internal fn Envelope.highest_at(self, speed: MillimetresPerSecond) -> Ramp {
   claim @ramps.has(result)
   claim every ramp in @ramps { ramp.distance_at(speed) <= result.distance_at(speed) }
 
@@ -85,13 +85,28 @@ pub fn Envelope.highest_at(self, speed: MillimetresPerSecond) -> Ramp {
     invariant every earlier in 0..row { @ramps[earlier].distance_at(speed) <= longest }
 
     distance = ramp.distance_at(speed)
-    if distance > longest or (distance == longest and ramp.end.speed < highest.end.speed) {
+    if distance > longest or (distance == longest and ramp.outranks(highest, speed)) {
       highest = ramp
       longest = distance
     }
   }
 
   highest
+}
+
+// The envelope never decreases as speed rises.
+pub proof fn envelope_never_falls(
+  envelope: Envelope,
+  slower: MillimetresPerSecond,
+  faster: MillimetresPerSecond,
+) {
+  require slower <= faster
+
+  claim if envelope.stopping_distance(faster) is some(far) {
+    envelope.stopping_distance(slower) is some(near) and near <= far
+  }
+
+  ramp_never_falls(envelope.highest_at(slower), slower, faster)
 }
 
 // Whether every payload in the table was measured at this speed or a higher one.

@@ -5,6 +5,7 @@ const max_value = 1_000_000_000
 
 pub type Millimetres = Int where 0 <= it <= max_value
 pub type MillimetresPerSecond = Int where 0 <= it <= max_value
+pub type Milliseconds = Int where 0 <= it <= max_value
 
 // How far a machine travelled after a stop command.
 pub data Measurement {

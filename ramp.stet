@@ -34,10 +34,30 @@ pub fn Ramp.distance_at(self, speed: MillimetresPerSecond) -> Millimetres {
       and not covers_line(result - 1, speed, @start_speed, @start_distance, @end)
   }
 
-  if speed >= @end.speed { return @end.distance }
-  if speed <= @start_speed { return 0 }
-  rise = @end.distance - @start_distance
-  @start_distance + (rise * (speed - @start_speed)).ceil_div(@end.speed - @start_speed)
+  exact = @exact_at(speed)
+  exact.numerator.ceil_div(exact.denominator)
+}
+
+// Compares two ramps before rounding. A tie goes to the slower measurement and then the larger
+// payload, so that the order of a table's rows never matters.
+pub fn Ramp.outranks(self, other: Ramp, speed: MillimetresPerSecond) -> Bool {
+  ours = @exact_at(speed)
+  theirs = other.exact_at(speed)
+  lead = i128(ours.numerator) * theirs.denominator - i128(theirs.numerator) * ours.denominator
+  if lead != 0 { return lead > 0 }
+  if @end.speed != other.end.speed { return @end.speed < other.end.speed }
+  @end.payload > other.end.payload
+}
+
+data Fraction { numerator: Int, denominator: Int } where numerator >= 0 and denominator > 0
+
+fn Ramp.exact_at(self, speed: MillimetresPerSecond) -> Fraction {
+  if speed >= @end.speed { return Fraction { numerator: @end.distance, denominator: 1 } }
+  if speed <= @start_speed { return Fraction { numerator: 0, denominator: 1 } }
+  Fraction {
+    numerator: @start_distance * (@end.speed - speed) + @end.distance * (speed - @start_speed),
+    denominator: @end.speed - @start_speed,
+  }
 }
 
 pub proof fn ramp_never_falls(

@@ -1,4 +1,6 @@
 // Speed caps for mobile robots that share a floor with people, from measured stopping distances.
+//
+// Load a table with `Envelope.new`, and pass it to `fastest_allowed` with each sensor reading.
 
 pub module
 
@@ -6,3 +8,160 @@ pub module
 must not panic
 must terminate
 must be proved
+
+import ./envelope as envelopes
+import ./measurement
+
+pub type Envelope = envelopes.Envelope
+pub type TableError = envelopes.TableError
+pub type Measurement = measurement.Measurement
+pub type Millimetres = measurement.Millimetres
+pub type MillimetresPerSecond = measurement.MillimetresPerSecond
+pub type Milliseconds = measurement.Milliseconds
+
+pub data Conditions {
+  // Millimetres to the nearest person. It's any Int, so that no reading can panic the caller.
+  separation: Int,
+  reaction_ms: Milliseconds,
+  margin: Millimetres,
+}
+
+// A refusal is a case and not a failure, since a failure could pass out of a control loop unseen.
+pub type Answer = granted(SpeedCap) | refused(Refusal)
+
+// Not even 1 mm/s passes the check, so the machine has to stand still.
+pub data Refusal {
+  blocked_by: Measurement,
+  // The least separation, in millimetres, at which a cap would be granted.
+  needed_separation: Int,
+}
+
+Refusal is Shown {
+  fn text(self) -> Text {
+    "moving needs {@needed_separation} mm of separation, given the stop of {@blocked_by}"
+  }
+}
+
+// Why a cap isn't 1 mm/s higher.
+pub type Limit =
+  // That speed's stop wouldn't fit, and this measurement sets the envelope there.
+  | too_close(Measurement)
+  // This is the fastest run that was measured with its payload.
+  | end_of_table(Measurement)
+
+// A cap may be passed to any port, such as a drive's. Without `from host`, no port can supply one.
+sealed Checked to host
+
+type Grant { speed: MillimetresPerSecond, conditions: Conditions, limit: Limit }
+
+// A speed that passed the separation check. Only `fastest_allowed` makes one.
+pub type SpeedCap { grant: Checked<Grant> }
+
+pub fn SpeedCap.speed(self) -> MillimetresPerSecond { reveal @grant.speed }
+
+// What the cap was checked against, so that a drive can insist on its own margin.
+pub fn SpeedCap.conditions(self) -> Conditions { reveal @grant.conditions }
+
+pub fn SpeedCap.limit(self) -> Limit { reveal @grant.limit }
+
+// The separation check. It takes time linear in the table's rows, times the log of its top speed.
+pub fn fastest_allowed(envelope: Envelope, conditions: Conditions) -> Answer {
+  claim if result is :granted(cap) {
+    cap.speed() > 0 and passes(envelope, conditions, cap.speed()) and cap.conditions() == conditions
+  }
+
+  // Nothing faster passes, where a refusal counts as a speed of 0.
+  claim every speed: MillimetresPerSecond {
+    if speed > result.allowed_speed() { not passes(envelope, conditions, speed) }
+  }
+
+  claim never allocates
+
+  speed = search(envelope, conditions)
+  if speed == 0 {
+    return :refused(Refusal {
+      blocked_by: envelope.highest_at(1).end,
+      needed_separation: separation_for(envelope, conditions, 1),
+    })
+  }
+
+  limit: Limit = if speed == envelope.last.speed {
+    :end_of_table(envelope.last)
+  } else {
+    :too_close(envelope.highest_at(speed + 1).end)
+  }
+
+  :granted(SpeedCap { grant: Checked(Grant { speed, conditions, limit }) })
+}
+
+// Finds the fastest speed that passes by halving, or returns 0 if no speed above 0 does.
+fn search(envelope: Envelope, conditions: Conditions) -> MillimetresPerSecond {
+  claim result <= envelope.last.speed
+  claim result == 0 or passes(envelope, conditions, result)
+  claim every speed: MillimetresPerSecond {
+    if speed > result { not passes(envelope, conditions, speed) }
+  }
+
+  var low: MillimetresPerSecond = 0, high = envelope.last.speed
+  while low < high {
+    decreases high - low
+    invariant every speed: MillimetresPerSecond {
+      if speed > high { not passes(envelope, conditions, speed) }
+    }
+
+    middle = (low + high + 1) / 2
+    if separation_for(envelope, conditions, middle) <= conditions.separation {
+      low = middle
+    } else {
+      prove every speed: MillimetresPerSecond {
+        if speed >= middle { not passes(envelope, conditions, speed) }
+      } by {
+        slower_passes_too(envelope, conditions, middle, speed)
+      }
+
+      high = middle - 1
+    }
+  }
+
+  low
+}
+
+// Returns the least separation at which a speed passes.
+fn separation_for(envelope: Envelope, conditions: Conditions, speed: MillimetresPerSecond) -> Int {
+  proved require speed <= envelope.last.speed
+
+  reaction_distance = (speed * conditions.reaction_ms).ceil_div(1000)
+  reaction_distance + envelope.highest_at(speed).distance_at(speed) + conditions.margin
+}
+
+// The separation rule. It's in micrometres, where the reaction distance is exact.
+pub spec fn passes(
+  envelope: Envelope,
+  conditions: Conditions,
+  speed: MillimetresPerSecond,
+) -> Bool {
+  envelope.stopping_distance(speed) is some(distance)
+    and speed * conditions.reaction_ms + 1000 * distance
+      <= 1000 * (conditions.separation - conditions.margin)
+}
+
+// A cap is an upper limit, so the drive may run at any speed below it.
+pub proof fn slower_passes_too(
+  envelope: Envelope,
+  conditions: Conditions,
+  slower: MillimetresPerSecond,
+  faster: MillimetresPerSecond,
+) {
+  claim if slower <= faster and passes(envelope, conditions, faster) {
+    passes(envelope, conditions, slower)
+  }
+
+  if slower <= faster { envelopes.envelope_never_falls(envelope, slower, faster) }
+}
+
+pub spec fn Answer.allowed_speed(self) -> Int {
+  match self {
+    :granted(cap) => cap.speed()
+    :refused(_) => 0
+  }
+}
