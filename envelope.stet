@@ -20,7 +20,7 @@ TableError is Shown {
 
 pub type Envelope {
   pub readonly measurements: List<Measurement>,
-  ramps: List<Ramp>,
+  internal readonly ramps: List<Ramp>,
   // The fastest run of the payload whose measurements end first. The envelope ends there too.
   pub readonly last: Measurement,
 }
