@@ -48,7 +48,7 @@ fn find_last(measurements: [Measurement]) -> Measurement? {
   var last = fastest_like(try measurements.first(), measurements)
   for run in measurements {
     fastest = fastest_like(run, measurements)
-    if fastest.speed < last.speed { last = fastest }
+    if fastest.speed < last.speed or wins_tie(fastest, last) { last = fastest }
   }
 
   last
@@ -61,10 +61,16 @@ fn fastest_like(run: Measurement, measurements: [Measurement]) -> Measurement {
 
   var fastest = run
   for other in measurements {
-    if other.payload == run.payload and other.speed > fastest.speed { fastest = other }
+    if other.payload != run.payload { continue }
+    if other.speed > fastest.speed or wins_tie(other, fastest) { fastest = other }
   }
 
   fastest
+}
+
+// Chooses between runs at the same speed, so that the order of a table's rows never matters.
+fn wins_tie(run: Measurement, other: Measurement) -> Bool {
+  run.speed == other.speed and (run.distance, run.payload) > (other.distance, other.payload)
 }
 
 // Returns none above the speed of `last`, where some payload's stopping distance isn't known.

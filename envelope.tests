@@ -35,6 +35,11 @@ test "the envelope ends where the first payload's measurements do" {
   expect envelope.stopping_distance(1501) is none
 }
 
+test "of several runs at the top speed, the envelope ends at the longest" {
+  expect Envelope.new([run(1, 0), run(1, 1)]).last == run(1, 1)
+  expect Envelope.new([run(1, 1), run(1, 0, payload: 80)]).last == run(1, 1)
+}
+
 test "a distance that was measured at rest counts at every speed" {
   envelope = Envelope.new([run(0, 30), run(100, 50)])
   expect envelope.stopping_distance(0) == 30

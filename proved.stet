@@ -124,3 +124,38 @@ pub proof fn never_faster_than_measured(
     envelope.measurements.any(other => other.payload == run.payload and other.speed >= cap.speed())
   }
 }
+
+// A cap names a row of the table. Either its payload was measured no faster than the cap, or its
+// stop is at least as long as the envelope's at the next speed, which didn't fit.
+pub proof fn a_cap_names_its_limit(envelope: Envelope, conditions: Conditions) {
+  claim if fastest_allowed(envelope, conditions) is :granted(cap) {
+    match cap.limit() {
+      :end_of_table(run) => envelope.measurements.has(run)
+        and run.speed == cap.speed()
+        and envelope.measurements.all(
+          other => other.payload != run.payload or other.speed <= run.speed
+        )
+      :too_close(run) => envelope.measurements.has(run)
+        and envelope.stopping_distance(cap.speed() + 1) is some(distance)
+        and run.distance >= distance
+    }
+  }
+}
+
+// A refusal names a row of the table, and exactly the separation from which caps are granted.
+pub proof fn a_refusal_says_what_is_needed(
+  envelope: Envelope,
+  conditions: Conditions,
+  separation: Int,
+) {
+  claim if fastest_allowed(envelope, conditions) is :refused(refusal) {
+    envelope.measurements.has(refusal.blocked_by)
+      and (fastest_allowed(envelope, Conditions { ..conditions, separation }) is :granted(_))
+        == (separation >= refusal.needed_separation)
+  }
+
+  later = Conditions { ..conditions, separation }
+  if fastest_allowed(envelope, later) is :granted(cap) {
+    slower_passes_too(envelope, later, 1, cap.speed())
+  }
+}

@@ -92,3 +92,66 @@ test "the answer matches a model that tries every speed" (
     :refused(_) => expect expected == 0
   }
 }
+
+test "the named measurement sets the envelope at the speed that was blocked" (
+  runs: List<SmallRun>,
+  separation: u8,
+) {
+  measurements = table_of(runs)
+  envelope = Envelope.new(measurements) catch _ { return }
+  (named, speed) = match ask(envelope, 300 + Int(separation)) {
+    :refused(refusal) => (refusal.blocked_by, 1)
+    :granted(cap) => {
+      :too_close(named) = cap.limit() else return
+      (named, cap.speed() + 1)
+    }
+  }
+
+  // That row and its payload's slower rows are enough to draw the envelope there.
+  alone = measurements.filter(
+    each => each == named or (each.payload == named.payload and each.speed < named.speed)
+  )
+  expect model_distance(alone, min(speed, named.speed)) == model_distance(measurements, speed)
+}
+
+test "the order of the rows changes no answer" (runs: List<SmallRun>, separation: u8) {
+  measurements = table_of(runs)
+  forward = Envelope.new(measurements) catch _ { return }
+  backward = Envelope.new(measurements.reversed())
+  expect forward.last == backward.last
+  expect summary(ask(forward, 300 + Int(separation)))
+    == summary(ask(backward, 300 + Int(separation)))
+}
+
+// Caps are sealed, so they can't be compared themselves.
+fn summary(answer: Answer) -> (Int, Limit) {
+  match answer {
+    :granted(cap) => (cap.speed(), cap.limit())
+    :refused(refusal) => (0, :too_close(refusal.blocked_by))
+  }
+}
+
+// A machine whose brakes take 80 ms to bite, and then slow it steadily, less so with more load.
+fn real_stop(speed: Int, payload: Int) -> Int {
+  deceleration = 2000 - 4 * payload
+  (speed * 80).ceil_div(1000) + (speed * speed).ceil_div(2 * deceleration)
+}
+
+data Trial { speed: Int, payload: Int } where 1 <= speed <= 3000 and 0 <= payload <= 2
+
+test "a machine that brakes steadily stops in time, at speeds that nobody measured" (
+  trials: List<Trial>,
+  separation: u16,
+) {
+  measurements = trials.map(
+    trial => run(trial.speed, real_stop(trial.speed, 150 * trial.payload), 150 * trial.payload)
+  )
+  envelope = Envelope.new(measurements) catch _ { return }
+  :granted(cap) = ask(envelope, separation) else return
+  for each in measurements {
+    // In exact arithmetic, with both sides multiplied by 2000 times the deceleration.
+    deceleration = 2000 - 4 * each.payload
+    travelled = 2 * deceleration * cap.speed() * (100 + 80) + 1000 * cap.speed() * cap.speed()
+    expect travelled <= 2000 * deceleration * (Int(separation) - 300)
+  }
+}
