@@ -49,6 +49,15 @@ pub type Limit =
   // This is the fastest run that was measured with its payload.
   | end_of_table(Measurement)
 
+Limit is Shown {
+  fn text(self) -> Text {
+    match self {
+      :too_close(run) => "a faster stop wouldn't fit, given the stop of {run}"
+      :end_of_table(run) => "nothing faster was measured than the stop of {run}"
+    }
+  }
+}
+
 // A cap may be passed to any port, such as a drive's. Without `from host`, no port can supply one.
 sealed Checked to host
 
