@@ -1,0 +1,59 @@
+#!/bin/sh
+# Adds the package to a program, as a user would. Honest motion code has to build and run, and each
+# attempt to make or change a cap has to be rejected for the expected reason.
+set -e
+
+package=$PWD
+app=$(mktemp -d)
+trap 'rm -rf "$app"' EXIT
+cd "$app"
+mkdir src
+cp "$package/package.stet" .
+echo 'fn main() {}' > src/main.stet
+stet add "$package" acme/speedcap > log 2>&1 || { cat log; exit 1; }
+
+# Builds motion code with some declarations, and a statement that runs once it holds a cap.
+build() {
+  cat > src/main.stet <<END
+import acme/speedcap { Conditions, Envelope, Measurement, SpeedCap, fastest_allowed }
+$1
+fn main() {
+  var envelope = Envelope.new([Measurement { speed: 500, payload: 0, distance: 100 }])
+  conditions = Conditions { separation: 400, reaction_ms: 100, margin: 300 }
+  :granted(cap) = fastest_allowed(envelope, conditions) else return
+  var held = cap
+  $2
+  Console.print("{held.speed()}")
+}
+END
+  stet build --dev -o motion > log 2>&1
+}
+
+rejected() {
+  if build "$2" "$3"; then echo "this was accepted: $2 $3"; exit 1; fi
+  grep -q "error: $1:" log || { echo "expected $1 for: $2 $3"; cat log; exit 1; }
+}
+
+build '' '' || { cat log; exit 1; }
+test "$(./motion)" = 330
+
+# Building or altering a cap.
+rejected private-field '' 'held = SpeedCap {}'
+rejected private-field '' 'held = SpeedCap { ..cap }'
+rejected private-field '' 'held.grant = cap.grant'
+rejected no-conversion '' 'held = SpeedCap(9000)'
+rejected not-public '' '_ = speedcap.Checked(9000)'
+
+# Getting one from outside the program.
+rejected not-yours 'port Radio { receive() -> SpeedCap }' 'held = Radio.receive()'
+rejected not-yours 'port Radio { adjust(edit cap: SpeedCap) }' 'Radio.adjust(edit held)'
+rejected not-yours 'import json { Json }
+SpeedCap is Json' ''
+rejected unmet-trait 'import json { Json }
+data Saved { cap: SpeedCap }
+Saved is Json' ''
+
+# Tampering with a loaded envelope.
+rejected private-field '' 'envelope.ramps.clear()'
+rejected private-field '' 'envelope.measurements.clear()'
+rejected private-field '' 'envelope.last.speed = 9000'
