@@ -15,3 +15,11 @@
 5. Motion code can't build, raise or alter a cap, and every cap that it holds came from the check.
 6. A machine is never allowed a speed on the strength of another payload's measurements.
 7. The cap is the fastest speed that passes, and a machine is only told to stand still when none does.
+
+## Other rules
+- The reaction distance is the cap times the reaction time, and a fraction of a millimetre counts against the cap.
+- Rows at 0 mm/s are accepted. A distance there counts at every speed, and the first line starts from it.
+- Runs only count as repeats if their speeds are equal. A short stop at 999 mm/s sets the line up to that speed even if a run at 1,000 took much longer, so record repeats under the commanded speed.
+- The blocking row is the one whose line is highest, before rounding, at 1 mm/s above the cap (or at 1 mm/s, for a refusal). A tie goes to the slower row, and then the larger payload.
+- If several rows end the table at the same speed, a cap names the longest stop, and then the larger payload.
+- A person inside the margin gets the same refusal as any other, though no table could allow a speed there.
