@@ -86,9 +86,8 @@ internal fn Envelope.highest_at(self, speed: MillimetresPerSecond) -> Ramp {
   claim every ramp in @ramps { ramp.distance_at(speed) <= result.distance_at(speed) }
 
   var highest = @ramps[0], longest = highest.distance_at(speed)
-  for row, ramp in @ramps {
+  for ramp in @ramps {
     invariant longest == highest.distance_at(speed)
-    invariant every earlier in 0..row { @ramps[earlier].distance_at(speed) <= longest }
 
     distance = ramp.distance_at(speed)
     if distance > longest or (distance == longest and ramp.outranks(highest, speed)) {

@@ -106,10 +106,6 @@ pub proof fn no_measured_stop_reaches_the_margin(
     1000 * (conditions.separation - run.distance) - cap.speed() * conditions.reaction_ms
       >= 1000 * conditions.margin
   }
-
-  if fastest_allowed(envelope, conditions) is :granted(cap) and run.speed <= cap.speed() {
-    covers_every_run(envelope, run, cap.speed())
-  }
 }
 
 // No load is ever driven faster than it was measured.

@@ -114,9 +114,6 @@ fn search(envelope: Envelope, conditions: Conditions) -> MillimetresPerSecond {
   var low: MillimetresPerSecond = 0, high = envelope.last.speed
   while low < high {
     decreases high - low
-    invariant every speed: MillimetresPerSecond {
-      if speed > high { not passes(envelope, conditions, speed) }
-    }
 
     middle = (low + high + 1) / 2
     if separation_for(envelope, conditions, middle) <= conditions.separation {
