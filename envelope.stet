@@ -58,6 +58,11 @@ fn find_last(measurements: [Measurement]) -> Measurement? {
 fn fastest_like(run: Measurement, measurements: [Measurement]) -> Measurement {
   claim result == run or measurements.has(result)
   claim result.payload == run.payload and is_fastest(result, measurements)
+  claim every other in measurements {
+    if other.payload == run.payload and other.speed == result.speed {
+      other.distance <= result.distance
+    }
+  }
 
   var fastest = run
   for other in measurements {
@@ -125,6 +130,16 @@ spec fn is_fastest(run: Measurement, measurements: [Measurement]) -> Bool {
   every other in measurements { other.payload != run.payload or other.speed <= run.speed }
 }
 
-spec fn is_last(run: Measurement, measurements: [Measurement]) -> Bool {
-  measurements.has(run) and is_fastest(run, measurements) and reaches(measurements, run.speed)
+// Whether a run ends the table. If several do, it has to be the longest stop, and then the larger
+// payload.
+pub spec fn is_last(run: Measurement, measurements: [Measurement]) -> Bool {
+  measurements.has(run)
+    and is_fastest(run, measurements)
+    and reaches(measurements, run.speed)
+    and every other in measurements {
+      if other.speed == run.speed and is_fastest(other, measurements) {
+        other.distance < run.distance
+          or (other.distance == run.distance and other.payload <= run.payload)
+      }
+    }
 }

@@ -40,6 +40,17 @@ test "of several runs at the top speed, the envelope ends at the longest" {
   expect Envelope.new([run(1, 1), run(1, 0, payload: 80)]).last == run(1, 1)
 }
 
+test "of equally long stops at the top speed, the envelope ends at the larger payload" {
+  light = run(500, 200, payload: -1)
+  heavy = run(500, 200, payload: 80)
+  expect Envelope.new(each([light, heavy], [heavy, light])).last == heavy
+}
+
+test "a payload that was also measured faster doesn't end the envelope" {
+  envelope = Envelope.new([run(500, 900, payload: 80), run(600, 950, payload: 80), run(500, 100)])
+  expect envelope.last == run(500, 100)
+}
+
 test "a distance that was measured at rest counts at every speed" {
   envelope = Envelope.new([run(0, 30), run(100, 50)])
   expect envelope.stopping_distance(0) == 30

@@ -3,6 +3,7 @@
 
 must be proved
 
+import ./envelope { is_last }
 import ./ramp { covers_line }
 import ./speedcap {
   Conditions, Envelope, Measurement, MillimetresPerSecond, fastest_allowed, passes,
@@ -126,11 +127,7 @@ pub proof fn never_faster_than_measured(
 pub proof fn a_cap_names_its_limit(envelope: Envelope, conditions: Conditions) {
   claim if fastest_allowed(envelope, conditions) is :granted(cap) {
     match cap.limit() {
-      :end_of_table(run) => envelope.measurements.has(run)
-        and run.speed == cap.speed()
-        and envelope.measurements.all(
-          other => other.payload != run.payload or other.speed <= run.speed
-        )
+      :end_of_table(run) => run.speed == cap.speed() and is_last(run, envelope.measurements)
       :too_close(run) => envelope.measurements.has(run)
         and envelope.stopping_distance(cap.speed() + 1) is some(distance)
         and run.distance >= distance
