@@ -22,4 +22,5 @@
 - Runs only count as repeats if their speeds are equal. A short stop at 999 mm/s sets the line up to that speed even if a run at 1,000 took much longer, so record repeats under the commanded speed.
 - The blocking row is the one whose line is highest, before rounding, at 1 mm/s above the cap (or at 1 mm/s, for a refusal). A tie goes to the slower row, and then the larger payload.
 - If several rows end the table at the same speed, a cap names the longest stop, and then the larger payload.
+- If several payloads were only measured at 0 mm/s, the error picks one in the same way.
 - A person inside the margin gets the same refusal as any other, though no table could allow a speed there.

@@ -34,6 +34,11 @@ pub type Envelope {
 pub fn Envelope.new(measurements: [Measurement]) -> Envelope fails TableError {
   claim if succeeds { result.measurements == measurements }
   claim succeeds == (measurements.size > 0 and reaches(measurements, 1))
+  claim (fails :empty) == measurements.is_empty()
+  claim if fails :never_moved(payload) {
+    (any run in measurements { run.payload == payload and is_last(run, measurements) })
+      and every run in measurements { run.payload != payload or run.speed == 0 }
+  }
 
   last = find_last(measurements) else fail :empty
   if last.speed == 0 { fail :never_moved(last.payload) }

@@ -7,6 +7,17 @@ test "a table that could never give a cap is rejected" {
   expect "{TableError.never_moved(80)}" == "payload 80 was only measured at 0 mm/s"
 }
 
+test "a rejected table names the payload that never moved, wherever its row is" {
+  var rows: List<Measurement> = [run(0, 9), run(500, 100), run(500, 300, payload: 150)]
+  rows.insert(each(0..=3), run(0, 0, payload: 80))
+  expect Envelope.new(rows) fails :never_moved(80)
+}
+
+test "of several payloads that never moved, the longest stop is named, and then the larger" {
+  rows: List<Measurement> = [run(0, 5, payload: 1), run(0, 5, payload: 2), run(0, 4, payload: 3)]
+  expect Envelope.new(each(rows, rows.reversed())) fails :never_moved(2)
+}
+
 test "the worst of repeated runs counts, in any order" {
   envelope = Envelope.new([run(1000, 580), run(500, 200), run(1000, 601), run(500, 190)])
   expect envelope.stopping_distance(0) == 0
