@@ -3,11 +3,78 @@
 
 must be proved
 
+import ./curves { clears_curve_to, clears_curves, longest_stop, speed_before }
 import ./envelope { is_last }
-import ./ramp { covers_line }
+import ./ramp { Ramp, above_ramp_covers_line, covers_line }
 import ./speedcap {
   Conditions, Envelope, Measurement, MillimetresPerSecond, fastest_allowed, passes,
   slower_passes_too,
+}
+
+// The envelope is the first whole millimetre that's on or above every payload's curve.
+pub proof fn is_the_highest_curve(envelope: Envelope, speed: MillimetresPerSecond) {
+  claim if envelope.stopping_distance(speed) is some(distance) {
+    clears_curves(distance, envelope.measurements, speed)
+      and not clears_curves(distance - 1, envelope.measurements, speed)
+  }
+
+  if envelope.stopping_distance(speed) is some(distance) {
+    prove every run in envelope.measurements {
+      clears_curve_to(run, distance, envelope.measurements, speed)
+    } by {
+      clears_one_stretch(envelope, run, speed)
+    }
+
+    ramp = envelope.highest_at(speed)
+    prove envelope.measurements.has(ramp.end)
+    ramp_is_needed(ramp, envelope.measurements, speed)
+  }
+}
+
+// Where a curve rises, it's the ramp up to that speed's longest stop. Where it's level, it's at a
+// slower run's distance.
+proof fn clears_one_stretch(envelope: Envelope, run: Measurement, speed: MillimetresPerSecond) {
+  require envelope.measurements.has(run)
+
+  claim if envelope.stopping_distance(speed) is some(distance) {
+    clears_curve_to(run, distance, envelope.measurements, speed)
+  }
+
+  rows = envelope.measurements
+  from = speed_before(rows, run.payload, run.speed)
+  low = longest_stop(rows, run.payload, from)
+  high = longest_stop(rows, run.payload, run.speed)
+  if envelope.stopping_distance(speed) is some(distance) and from < speed < run.speed {
+    prove low <= high
+    if low < high {
+      found = rows.find_where(
+        other => other.payload == run.payload
+          and other.speed == run.speed
+          and other.distance == high
+      )
+      prove found is not none
+      if found is some(row) {
+        ramp = envelope.ramps[row]
+        prove ramp.start_speed == from and ramp.start_distance == low
+        above_ramp_covers_line(ramp, distance, speed)
+      }
+    } else {
+      prove distance >= low
+    }
+  }
+}
+
+// A ramp is never above its payload's curve, so a millimetre less doesn't clear that.
+proof fn ramp_is_needed(ramp: Ramp, rows: [Measurement], speed: MillimetresPerSecond) {
+  require rows.has(ramp.end), ramp.follows(rows)
+
+  claim ramp.distance_at(speed) == 0
+    or not clears_curve_to(ramp.end, ramp.distance_at(speed) - 1, rows, speed)
+
+  if ramp.start_speed < speed < ramp.end.speed {
+    prove ramp.start_distance <= longest_stop(rows, ramp.end.payload, ramp.start_speed)
+    prove ramp.end.distance <= longest_stop(rows, ramp.end.payload, ramp.end.speed)
+  }
 }
 
 // The envelope is never below a measured point, at its speed or any higher one.

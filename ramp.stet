@@ -1,5 +1,6 @@
 // What one measurement says about the stopping distance at other speeds.
 
+import ./curves { longest_stop, speed_before }
 import ./measurement { Measurement, Millimetres, MillimetresPerSecond }
 
 // A straight line up to a measurement, from the next slower speed that was measured with the same
@@ -70,6 +71,12 @@ pub proof fn ramp_never_falls(
   claim ramp.distance_at(slower) <= ramp.distance_at(faster)
 }
 
+pub proof fn above_ramp_covers_line(ramp: Ramp, distance: Int, speed: MillimetresPerSecond) {
+  require ramp.start_speed < speed < ramp.end.speed, distance >= ramp.distance_at(speed)
+
+  claim covers_line(distance, speed, ramp.start_speed, ramp.start_distance, ramp.end)
+}
+
 // Whether a distance at some speed is on or above the exact line from a start to a measurement.
 pub spec fn covers_line(
   distance: Int,
@@ -82,18 +89,10 @@ pub spec fn covers_line(
     >= start_distance * (end.speed - speed) + end.distance * (speed - start_speed)
 }
 
-// Whether the ramp starts at the next slower speed that was measured with its payload, and no lower
-// than the slower runs, as far as its own distance allows.
+// Whether the ramp starts at the next slower speed that was measured with its payload, and at the
+// longest of the slower runs, as far as its own distance allows.
 pub spec fn Ramp.follows(self, measurements: [Measurement]) -> Bool {
-  (@start_speed == 0
-      or any other in measurements { precedes(other, @end) and other.speed == @start_speed })
-    and every other in measurements {
-      if precedes(other, @end) {
-        other.speed <= @start_speed and min(other.distance, @end.distance) <= @start_distance
-      }
-    }
-}
-
-pub spec fn precedes(a: Measurement, b: Measurement) -> Bool {
-  a.payload == b.payload and a.speed < b.speed
+  @start_speed == speed_before(measurements, @end.payload, @end.speed)
+    and @start_distance
+      == min(longest_stop(measurements, @end.payload, @end.speed - 1), @end.distance)
 }
