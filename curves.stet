@@ -25,6 +25,43 @@ pub spec fn clears_curve_to(
     or distance * (run.speed - from) >= low * (run.speed - speed) + high * (speed - from)
 }
 
+// Whether a run is the one to name for a blocked speed.
+pub spec fn is_blocking(run: Measurement, rows: [Measurement], speed: Int) -> Bool {
+  rows.has(run) and every other in rows { not is_named_before(other, run, rows, speed) }
+}
+
+// The higher line is named, before rounding. A tie goes to the slower run, and then the larger
+// payload.
+pub spec fn is_named_before(
+  run: Measurement,
+  other: Measurement,
+  rows: [Measurement],
+  speed: Int,
+) -> Bool {
+  ours = line_height(run, rows, speed)
+  theirs = line_height(other, rows, speed)
+  lead = ours.numerator * theirs.denominator - theirs.numerator * ours.denominator
+  wins_tie = run.speed < other.speed or (run.speed == other.speed and run.payload > other.payload)
+  lead > 0 or (lead == 0 and wins_tie)
+}
+
+// An exact number of millimetres.
+pub spec data Height { numerator: Int, denominator: Int }
+
+// A run's line is 0 up to its payload's next slower speed, and level from its own speed on. In
+// between it rises from the longest slower stop, or is level if that's longer than its own.
+pub spec fn line_height(run: Measurement, rows: [Measurement], speed: Int) -> Height {
+  from = speed_before(rows, run.payload, run.speed)
+  if speed >= run.speed { return Height { numerator: run.distance, denominator: 1 } }
+  if speed <= from { return Height { numerator: 0, denominator: 1 } }
+
+  low = min(longest_stop(rows, run.payload, run.speed - 1), run.distance)
+  Height {
+    numerator: low * (run.speed - speed) + run.distance * (speed - from),
+    denominator: run.speed - from,
+  }
+}
+
 // The next slower speed that was measured with a payload, or 0.
 pub spec fn speed_before(rows: [Measurement], payload: Int, speed: Int) -> Int {
   claim result >= 0

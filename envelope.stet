@@ -3,8 +3,11 @@
 // Each payload is interpolated by itself. If the rows were merged first, a light load's short stop
 // would pull the line down between two measurements of a heavy one.
 
+import ./curves { is_blocking, is_named_before }
 import ./measurement { Measurement, Millimetres, MillimetresPerSecond }
-import ./ramp { Ramp, ramp_never_falls }
+import ./ramp {
+  Ramp, outranks_follows_rows, outranks_is_transitive, ramp_never_falls, rounding_keeps_rank,
+}
 
 // Why a table can't give a cap at any separation.
 pub type TableError = empty | never_moved(Int)
@@ -94,19 +97,38 @@ pub fn Envelope.stopping_distance(self, speed: MillimetresPerSecond) -> Millimet
 internal fn Envelope.highest_at(self, speed: MillimetresPerSecond) -> Ramp {
   claim @ramps.has(result)
   claim every ramp in @ramps { ramp.distance_at(speed) <= result.distance_at(speed) }
+  claim every ramp in @ramps { not ramp.outranks(result, speed) }
 
   var highest = @ramps[0], longest = highest.distance_at(speed)
-  for ramp in @ramps {
+  for row, ramp in @ramps {
     invariant longest == highest.distance_at(speed)
+    invariant every earlier in @ramps[..row] { not earlier.outranks(highest, speed) }
 
+    proof rounding_keeps_rank(ramp, highest, speed)
+    proof rounding_keeps_rank(highest, ramp, speed)
     distance = ramp.distance_at(speed)
     if distance > longest or (distance == longest and ramp.outranks(highest, speed)) {
+      prove every earlier in @ramps[..row] { not earlier.outranks(ramp, speed) } by {
+        outranks_is_transitive(earlier, ramp, highest, speed)
+      }
+
       highest = ramp
       longest = distance
     }
   }
 
   highest
+}
+
+pub proof fn highest_is_blocking(envelope: Envelope, speed: MillimetresPerSecond) {
+  claim is_blocking(envelope.highest_at(speed).end, envelope.measurements, speed)
+
+  highest = envelope.highest_at(speed)
+  prove every row, run in envelope.measurements {
+    not is_named_before(run, highest.end, envelope.measurements, speed)
+  } by {
+    outranks_follows_rows(envelope.ramps[row], highest, envelope.measurements, speed)
+  }
 }
 
 // The envelope never decreases as speed rises.

@@ -3,9 +3,9 @@
 
 must be proved
 
-import ./curves { clears_curve_to, clears_curves, longest_stop, speed_before }
-import ./envelope { is_last }
-import ./ramp { Ramp, above_ramp_covers_line, covers_line }
+import ./curves { clears_curve_to, clears_curves, is_blocking, longest_stop, speed_before }
+import ./envelope { highest_is_blocking, is_last }
+import ./ramp { Ramp, above_ramp_covers_line }
 import ./speedcap {
   Conditions, Envelope, Measurement, MillimetresPerSecond, fastest_allowed, passes,
   slower_passes_too,
@@ -109,7 +109,7 @@ pub proof fn covers_every_line(
     if from.distance <= to.distance {
       ramp = envelope.ramps[row]
       prove ramp.start_speed == from.speed and ramp.start_distance >= from.distance
-      prove covers_line(distance, speed, ramp.start_speed, ramp.start_distance, to)
+      above_ramp_covers_line(ramp, distance, speed)
     } else {
       covers_every_run(envelope, from, speed)
     }
@@ -200,6 +200,19 @@ pub proof fn a_cap_names_its_limit(envelope: Envelope, conditions: Conditions) {
         and run.distance >= distance
     }
   }
+}
+
+// The row that's named is the one whose line is highest at the first speed that didn't pass.
+pub proof fn the_blocking_row_is_named(envelope: Envelope, conditions: Conditions) {
+  claim match fastest_allowed(envelope, conditions) {
+    :granted(cap) => if cap.limit() is :too_close(run) {
+      is_blocking(run, envelope.measurements, cap.speed() + 1)
+    }
+    :refused(refusal) => is_blocking(refusal.blocked_by, envelope.measurements, 1)
+  }
+
+  speed = fastest_allowed(envelope, conditions).allowed_speed()
+  if speed < envelope.last.speed { highest_is_blocking(envelope, speed + 1) }
 }
 
 // A refusal names a row of the table, and exactly the separation from which caps are granted.

@@ -1,6 +1,6 @@
 // What one measurement says about the stopping distance at other speeds.
 
-import ./curves { longest_stop, speed_before }
+import ./curves { is_named_before, line_height, longest_stop, speed_before }
 import ./measurement { Measurement, Millimetres, MillimetresPerSecond }
 
 // A straight line up to a measurement, from the next slower speed that was measured with the same
@@ -69,6 +69,40 @@ pub proof fn ramp_never_falls(
   require slower <= faster
 
   claim ramp.distance_at(slower) <= ramp.distance_at(faster)
+}
+
+pub proof fn rounding_keeps_rank(high: Ramp, low: Ramp, speed: MillimetresPerSecond) {
+  claim if high.distance_at(speed) > low.distance_at(speed) {
+    high.outranks(low, speed) and not low.outranks(high, speed)
+  }
+
+  // The whole number that the low ramp rounds up to lies between the two.
+  whole = low.distance_at(speed)
+  if high.distance_at(speed) > whole {
+    above = high.exact_at(speed)
+    below = low.exact_at(speed)
+    prove below.numerator <= whole * below.denominator
+    prove whole * above.denominator < above.numerator
+    mul_monotonic(below.numerator, whole * below.denominator, above.denominator)
+    mul_monotonic(whole * above.denominator + 1, above.numerator, below.denominator)
+    prove below.numerator * above.denominator < above.numerator * below.denominator
+  }
+}
+
+pub proof fn outranks_is_transitive(a: Ramp, b: Ramp, c: Ramp, speed: MillimetresPerSecond) {
+  claim if a.outranks(b, speed) and b.outranks(c, speed) { a.outranks(c, speed) }
+}
+
+// Ramps rank just as their rows should be named.
+pub proof fn outranks_follows_rows(
+  a: Ramp,
+  b: Ramp,
+  rows: [Measurement],
+  speed: MillimetresPerSecond,
+) {
+  require a.follows(rows), b.follows(rows)
+
+  claim a.outranks(b, speed) == is_named_before(a.end, b.end, rows, speed)
 }
 
 pub proof fn above_ramp_covers_line(ramp: Ramp, distance: Int, speed: MillimetresPerSecond) {

@@ -63,6 +63,22 @@ test "where the envelope is still 0, a refusal names the slowest measurement" {
   expect refusal.blocked_by == run(10, 0)
 }
 
+test "of two rows on the same line, the larger payload is named" {
+  light = run(500, 200, payload: -1)
+  heavy = run(500, 200, payload: 80)
+  envelope = Envelope.new(each([light, heavy], [heavy, light]))
+  expect refusal_at(envelope, 300).blocked_by == heavy
+  expect cap_at(envelope, 400).limit() == :too_close(heavy)
+}
+
+test "of two rows on the same line, the slower is named, whatever its payload" {
+  slow = run(500, 200)
+  fast = run(1000, 400, payload: 80)
+  envelope = Envelope.new(each([slow, fast], [fast, slow]))
+  expect refusal_at(envelope, 300).blocked_by == slow
+  expect cap_at(envelope, 400).limit() == :too_close(slow)
+}
+
 test "the largest values don't overflow" {
   most = 1_000_000_000
   envelope = Envelope.new([run(most, most)])
