@@ -4,7 +4,7 @@
 must be proved
 
 import ./curves { clears_curve_to, clears_curves, is_blocking, longest_stop, speed_before }
-import ./envelope { highest_is_blocking, is_last }
+import ./envelope { highest_is_blocking, is_last, reaches }
 import ./ramp { Ramp, above_ramp_covers_line }
 import ./speedcap {
   Conditions, Envelope, Measurement, MillimetresPerSecond, fastest_allowed, passes,
@@ -148,6 +148,39 @@ pub proof fn stops_in_time(
   }
 }
 
+// A speed is allowed just when the rows support it: every payload was measured that fast, and the
+// whole millimetres that are left after reacting clear every payload's curve.
+pub proof fn allows_what_the_rows_support(
+  envelope: Envelope,
+  conditions: Conditions,
+  speed: MillimetresPerSecond,
+) {
+  require speed > 0
+
+  claim (speed <= fastest_allowed(envelope, conditions).allowed_speed())
+    == (reaches(envelope.measurements, speed)
+      and clears_curves(room_to_stop(conditions, speed), envelope.measurements, speed))
+
+  stops_in_time(envelope, conditions, speed)
+  is_the_highest_curve(envelope, speed)
+  if envelope.stopping_distance(speed) is some(distance) {
+    room = room_to_stop(conditions, speed)
+    prove passes(envelope, conditions, speed) == (room >= distance)
+    more_still_clears(distance, room, envelope.measurements, speed)
+    more_still_clears(room, distance - 1, envelope.measurements, speed)
+  }
+}
+
+spec fn room_to_stop(conditions: Conditions, speed: Int) -> Int {
+  (1000 * (conditions.separation - conditions.margin) - speed * conditions.reaction_ms).floor_div(
+    1000
+  )
+}
+
+proof fn more_still_clears(less: Int, more: Int, rows: [Measurement], speed: Int) {
+  claim if less <= more and clears_curves(less, rows, speed) { clears_curves(more, rows, speed) }
+}
+
 // A larger separation never yields a lower cap, or a refusal in place of a cap. Nor does a shorter
 // reaction time or a smaller margin.
 pub proof fn more_room_is_never_slower(envelope: Envelope, tight: Conditions, roomy: Conditions) {
@@ -159,7 +192,7 @@ pub proof fn more_room_is_never_slower(envelope: Envelope, tight: Conditions, ro
   }
 }
 
-// The next two are about harm, and don't depend on how the envelope is drawn.
+// The next three are about harm, and don't depend on how the envelope is drawn.
 
 // If any stop that was really measured at or below the cap happened again, it would end outside the
 // margin.
@@ -187,6 +220,59 @@ pub proof fn never_faster_than_measured(
   claim if fastest_allowed(envelope, conditions) is :granted(cap) {
     envelope.measurements.any(other => other.payload == run.payload and other.speed >= cap.speed())
   }
+}
+
+// No load is ever allowed a speed on the strength of another's measurements: a table of just its
+// own rows would allow that speed too.
+pub proof fn other_payloads_never_raise_a_cap(
+  mixed: Envelope,
+  alone: Envelope,
+  payload: Int,
+  conditions: Conditions,
+) {
+  require every run in alone.measurements { run.payload == payload and mixed.measurements.has(run) }
+  require every run in mixed.measurements { run.payload != payload or alone.measurements.has(run) }
+
+  claim if fastest_allowed(mixed, conditions) is :granted(cap) {
+    fastest_allowed(alone, conditions) is :granted(own) and own.speed() >= cap.speed()
+  }
+
+  if fastest_allowed(mixed, conditions) is :granted(cap) {
+    speed = cap.speed()
+    allows_what_the_rows_support(mixed, conditions, speed)
+    allows_what_the_rows_support(alone, conditions, speed)
+    prove reaches(alone.measurements, speed)
+    prove every run in alone.measurements {
+      clears_curve_to(run, room_to_stop(conditions, speed), alone.measurements, speed)
+    } by {
+      same_runs_same_curve(
+        run,
+        room_to_stop(conditions, speed),
+        mixed.measurements,
+        alone.measurements,
+        speed,
+      )
+    }
+  }
+}
+
+// A payload's curve depends only on which runs were measured with it.
+proof fn same_runs_same_curve(
+  run: Measurement,
+  distance: Int,
+  a: [Measurement],
+  b: [Measurement],
+  speed: Int,
+) {
+  require every other in a { other.payload != run.payload or b.has(other) }
+  require every other in b { other.payload != run.payload or a.has(other) }
+
+  claim clears_curve_to(run, distance, a, speed) == clears_curve_to(run, distance, b, speed)
+
+  from = speed_before(a, run.payload, run.speed)
+  prove from == speed_before(b, run.payload, run.speed)
+  prove longest_stop(a, run.payload, from) == longest_stop(b, run.payload, from)
+  prove longest_stop(a, run.payload, run.speed) == longest_stop(b, run.payload, run.speed)
 }
 
 // A cap names a row of the table. Either its payload was measured no faster than the cap, or its
