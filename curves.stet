@@ -93,3 +93,26 @@ pub spec fn longest_stop(rows: [Measurement], payload: Int, speed: Int) -> Int {
   earlier = longest_stop(rows[..rows.size - 1], payload, speed)
   if run.payload == payload and run.speed <= speed { max(earlier, run.distance) } else { earlier }
 }
+
+pub proof fn more_still_clears(less: Int, more: Int, rows: [Measurement], speed: Int) {
+  claim if less <= more and clears_curves(less, rows, speed) { clears_curves(more, rows, speed) }
+}
+
+// A payload's curve depends only on which runs were measured with it.
+pub proof fn same_runs_same_curve(
+  run: Measurement,
+  distance: Int,
+  a: [Measurement],
+  b: [Measurement],
+  speed: Int,
+) {
+  require every other in a { other.payload != run.payload or b.has(other) }
+  require every other in b { other.payload != run.payload or a.has(other) }
+
+  claim clears_curve_to(run, distance, a, speed) == clears_curve_to(run, distance, b, speed)
+
+  from = speed_before(a, run.payload, run.speed)
+  prove from == speed_before(b, run.payload, run.speed)
+  prove longest_stop(a, run.payload, from) == longest_stop(b, run.payload, from)
+  prove longest_stop(a, run.payload, run.speed) == longest_stop(b, run.payload, run.speed)
+}

@@ -3,7 +3,10 @@
 
 must be proved
 
-import ./curves { clears_curve_to, clears_curves, is_blocking, longest_stop, speed_before }
+import ./curves {
+  clears_curve_to, clears_curves, is_blocking, longest_stop, more_still_clears,
+  same_runs_same_curve, speed_before,
+}
 import ./envelope { highest_is_blocking, is_last, reaches }
 import ./ramp { Ramp, above_ramp_covers_line }
 import ./speedcap {
@@ -177,10 +180,6 @@ spec fn room_to_stop(conditions: Conditions, speed: Int) -> Int {
   )
 }
 
-proof fn more_still_clears(less: Int, more: Int, rows: [Measurement], speed: Int) {
-  claim if less <= more and clears_curves(less, rows, speed) { clears_curves(more, rows, speed) }
-}
-
 // A larger separation never yields a lower cap, or a refusal in place of a cap. Nor does a shorter
 // reaction time or a smaller margin.
 pub proof fn more_room_is_never_slower(envelope: Envelope, tight: Conditions, roomy: Conditions) {
@@ -254,25 +253,6 @@ pub proof fn other_payloads_never_raise_a_cap(
       )
     }
   }
-}
-
-// A payload's curve depends only on which runs were measured with it.
-proof fn same_runs_same_curve(
-  run: Measurement,
-  distance: Int,
-  a: [Measurement],
-  b: [Measurement],
-  speed: Int,
-) {
-  require every other in a { other.payload != run.payload or b.has(other) }
-  require every other in b { other.payload != run.payload or a.has(other) }
-
-  claim clears_curve_to(run, distance, a, speed) == clears_curve_to(run, distance, b, speed)
-
-  from = speed_before(a, run.payload, run.speed)
-  prove from == speed_before(b, run.payload, run.speed)
-  prove longest_stop(a, run.payload, from) == longest_stop(b, run.payload, from)
-  prove longest_stop(a, run.payload, run.speed) == longest_stop(b, run.payload, run.speed)
 }
 
 // A cap names a row of the table. Either its payload was measured no faster than the cap, or its
