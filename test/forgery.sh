@@ -1,6 +1,6 @@
 #!/bin/sh
 # Adds the package to a program, as a user would. Honest motion code has to build and run, and each
-# attempt to make or change a cap has to be rejected for the expected reason.
+# attempt to make or change a cap or an envelope has to be rejected for the expected reason.
 set -e
 
 package=$PWD
@@ -47,6 +47,7 @@ rejected not-public '' '_ = speedcap.Checked(9000)'
 # Getting one from outside the program.
 rejected not-yours 'port Radio { receive() -> SpeedCap }' 'held = Radio.receive()'
 rejected not-yours 'port Radio { adjust(edit cap: SpeedCap) }' 'Radio.adjust(edit held)'
+rejected not-exportable 'export fn drive(cap: SpeedCap) -> Int { cap.speed() }' ''
 rejected not-yours 'import json { Json }
 SpeedCap is Json' ''
 rejected unmet-trait 'import json { Json }
@@ -57,3 +58,32 @@ Saved is Json' ''
 rejected private-field '' 'envelope.ramps.clear()'
 rejected private-field '' 'envelope.measurements.clear()'
 rejected private-field '' 'envelope.last.speed = 9000'
+
+# Building an envelope without Envelope.new, which would give caps that no table supports.
+rejected private-field '' 'envelope = Envelope { ..envelope, measurements: [] }'
+rejected not-listed 'import acme/speedcap/ramp { Ramp }' ''
+rejected unmet-trait 'import json { Json }
+data Saved { envelope: Envelope }
+Saved is Json' ''
+rejected unmet-trait 'import bytes { Bytes }
+data Saved { envelope: Envelope }
+Saved is Bytes' ''
+
+# A port may return an envelope, since a provider in Stet has to get it from Envelope.new too.
+build 'port Radio { receive() -> Envelope }
+type Stored { envelope: Envelope }
+Stored is Radio { fn receive(self) -> Envelope { @envelope } }' \
+  'with Radio = Stored { envelope } { envelope = Radio.receive() }' || { cat log; exit 1; }
+
+# But a host in another language can't answer that port, or hand one in any other way.
+rejected not-exportable 'pub port Radio { receive() -> Envelope }
+export fn top_speed() -> Int { Radio.receive().last.speed }' ''
+rejected not-exportable 'export fn top_speed(envelope: Envelope) -> Int { envelope.last.speed }' ''
+rejected not-exportable 'export fn top_speed(get: fn() -> Envelope) -> Int { get().last.speed }' ''
+
+# Nor can a foreign library.
+echo 'import acme/speedcap { Envelope }
+pub port Radio { receive() -> Envelope }' > src/radio.stet
+touch src/radio.py
+echo 'foreign src/radio sandboxed' >> package.stet
+rejected type-shape 'import ./radio { Radio }' 'envelope = Radio.receive()'
