@@ -94,10 +94,6 @@ pub spec fn longest_stop(rows: [Measurement], payload: Int, speed: Int) -> Int {
   if run.payload == payload and run.speed <= speed { max(earlier, run.distance) } else { earlier }
 }
 
-pub proof fn more_still_clears(less: Int, more: Int, rows: [Measurement], speed: Int) {
-  claim if less <= more and clears_curves(less, rows, speed) { clears_curves(more, rows, speed) }
-}
-
 // A payload's curve depends only on which runs were measured with it.
 pub proof fn same_runs_same_curve(
   run: Measurement,
@@ -113,6 +109,4 @@ pub proof fn same_runs_same_curve(
 
   from = speed_before(a, run.payload, run.speed)
   prove from == speed_before(b, run.payload, run.speed)
-  prove longest_stop(a, run.payload, from) == longest_stop(b, run.payload, from)
-  prove longest_stop(a, run.payload, run.speed) == longest_stop(b, run.payload, run.speed)
 }

@@ -5,9 +5,7 @@
 
 import ./curves { is_blocking, is_named_before }
 import ./measurement { Measurement, Millimetres, MillimetresPerSecond }
-import ./ramp {
-  Ramp, outranks_follows_rows, outranks_is_transitive, ramp_never_falls, rounding_keeps_rank,
-}
+import ./ramp { Ramp, outranks_follows_rows, ramp_never_falls, rounding_keeps_rank }
 
 // Why a table can't give a cap at any separation.
 pub type TableError = empty | never_moved(Int)
@@ -104,14 +102,11 @@ internal fn Envelope.highest_at(self, speed: MillimetresPerSecond) -> Ramp {
     invariant longest == highest.distance_at(speed)
     invariant every earlier in @ramps[..row] { not earlier.outranks(highest, speed) }
 
+    // Comparing the rounded distances first never goes against the exact rank.
     proof rounding_keeps_rank(ramp, highest, speed)
     proof rounding_keeps_rank(highest, ramp, speed)
     distance = ramp.distance_at(speed)
     if distance > longest or (distance == longest and ramp.outranks(highest, speed)) {
-      prove every earlier in @ramps[..row] { not earlier.outranks(ramp, speed) } by {
-        outranks_is_transitive(earlier, ramp, highest, speed)
-      }
-
       highest = ramp
       longest = distance
     }
@@ -123,6 +118,7 @@ internal fn Envelope.highest_at(self, speed: MillimetresPerSecond) -> Ramp {
 pub proof fn highest_is_blocking(envelope: Envelope, speed: MillimetresPerSecond) {
   claim is_blocking(envelope.highest_at(speed).end, envelope.measurements, speed)
 
+  // No ramp outranks the highest, and ramps rank as their rows do.
   highest = envelope.highest_at(speed)
   prove every row, run in envelope.measurements {
     not is_named_before(run, highest.end, envelope.measurements, speed)

@@ -4,14 +4,12 @@
 must be proved
 
 import ./curves {
-  clears_curve_to, is_blocking, is_named_before, line_height, longest_stop, more_still_clears,
-  same_runs_same_curve, speed_before,
+  clears_curve_to, is_blocking, is_named_before, line_height, longest_stop, same_runs_same_curve,
+  speed_before,
 }
 import ./envelope { highest_is_blocking, is_last }
 import ./proved { is_the_highest_curve }
-import ./speedcap {
-  Conditions, Envelope, Measurement, MillimetresPerSecond, fastest_allowed, passes,
-}
+import ./speedcap { Conditions, Envelope, Measurement, MillimetresPerSecond, fastest_allowed }
 
 spec fn same_rows(a: [Measurement], b: [Measurement]) -> Bool {
   (every run in a { b.has(run) }) and every run in b { a.has(run) }
@@ -33,6 +31,8 @@ pub proof fn same_envelope(a: Envelope, b: Envelope, speed: MillimetresPerSecond
   claim a.stopping_distance(speed) == b.stopping_distance(speed)
 
   same_last(a.last, b.last, a.measurements, b.measurements)
+
+  // Neither is higher than the other.
   is_never_higher(a, b, speed)
   is_never_higher(b, a, speed)
 }
@@ -51,11 +51,11 @@ pub proof fn same_answer(a: Envelope, b: Envelope, conditions: Conditions) {
   other_speed = fastest_allowed(b, conditions).allowed_speed()
   same_envelope(a, b, speed)
   same_envelope(a, b, other_speed)
-  prove passes(a, conditions, speed) == passes(b, conditions, speed)
-  prove passes(a, conditions, other_speed) == passes(b, conditions, other_speed)
   prove speed == other_speed
   if speed < a.last.speed {
     same_envelope(a, b, speed + 1)
+
+    // Both tables name a blocking row, and there is only one.
     highest_is_blocking(a, speed + 1)
     highest_is_blocking(b, speed + 1)
     same_blocking_row(
@@ -83,12 +83,9 @@ proof fn is_never_higher(a: Envelope, b: Envelope, speed: MillimetresPerSecond) 
 
   if a.stopping_distance(speed) is some(ours) and b.stopping_distance(speed) is some(theirs) {
     is_the_highest_curve(a, speed)
-    is_the_highest_curve(b, speed)
     prove every run in a.measurements { clears_curve_to(run, theirs, a.measurements, speed) } by {
       same_runs_same_curve(run, theirs, a.measurements, b.measurements, speed)
     }
-
-    more_still_clears(theirs, ours - 1, a.measurements, speed)
   }
 }
 
@@ -107,7 +104,8 @@ proof fn same_blocking_row(
   same_line(ours, a, b, speed)
   same_line(theirs, a, b, speed)
   prove not is_named_before(ours, theirs, b, speed) and not is_named_before(theirs, ours, a, speed)
-  prove not is_named_before(ours, theirs, a, speed)
+
+  // Neither is named before the other, so they're repeats, and only their distances could differ.
   prove ours.speed == theirs.speed and ours.payload == theirs.payload
   has_started(ours, a, speed)
   longer_repeat_is_named(ours, theirs, a, speed)
@@ -118,9 +116,6 @@ proof fn same_line(run: Measurement, a: [Measurement], b: [Measurement], speed: 
   require same_rows(a, b)
 
   claim line_height(run, a, speed) == line_height(run, b, speed)
-
-  prove speed_before(a, run.payload, run.speed) == speed_before(b, run.payload, run.speed)
-  prove longest_stop(a, run.payload, run.speed - 1) == longest_stop(b, run.payload, run.speed - 1)
 }
 
 // A run whose line is yet to start is never named, since its payload's slower run would be.
@@ -128,14 +123,6 @@ proof fn has_started(run: Measurement, rows: [Measurement], speed: Int) {
   require speed > 0, is_blocking(run, rows, speed)
 
   claim speed_before(rows, run.payload, run.speed) < speed
-
-  if speed_before(rows, run.payload, run.speed) >= speed {
-    prove every other in rows {
-      if other.speed < run.speed { is_named_before(other, run, rows, speed) }
-    } by {
-      prove line_height(other, rows, speed).numerator >= 0
-    }
-  }
 }
 
 proof fn longer_repeat_is_named(

@@ -4,14 +4,12 @@
 must be proved
 
 import ./curves {
-  clears_curve_to, clears_curves, is_blocking, longest_stop, more_still_clears,
-  same_runs_same_curve, speed_before,
+  clears_curve_to, clears_curves, is_blocking, longest_stop, same_runs_same_curve, speed_before,
 }
 import ./envelope { highest_is_blocking, is_last, reaches }
 import ./ramp { Ramp, above_ramp_covers_line }
 import ./speedcap {
-  Conditions, Envelope, Measurement, MillimetresPerSecond, fastest_allowed, passes,
-  slower_passes_too,
+  Conditions, Envelope, Measurement, MillimetresPerSecond, fastest_allowed, slower_passes_too,
 }
 
 // The envelope is the first whole millimetre that's on or above every payload's curve.
@@ -29,7 +27,6 @@ pub proof fn is_the_highest_curve(envelope: Envelope, speed: MillimetresPerSecon
     }
 
     ramp = envelope.highest_at(speed)
-    prove envelope.measurements.has(ramp.end)
     ramp_is_needed(ramp, envelope.measurements, speed)
   }
 }
@@ -48,17 +45,14 @@ proof fn clears_one_stretch(envelope: Envelope, run: Measurement, speed: Millime
   low = longest_stop(rows, run.payload, from)
   high = longest_stop(rows, run.payload, run.speed)
   if envelope.stopping_distance(speed) is some(distance) and from < speed < run.speed {
-    prove low <= high
     if low < high {
       found = rows.find_where(
         other => other.payload == run.payload
           and other.speed == run.speed
           and other.distance == high
       )
-      prove found is not none
       if found is some(row) {
         ramp = envelope.ramps[row]
-        prove ramp.start_speed == from and ramp.start_distance == low
         above_ramp_covers_line(ramp, distance, speed)
       }
     } else {
@@ -73,11 +67,6 @@ proof fn ramp_is_needed(ramp: Ramp, rows: [Measurement], speed: MillimetresPerSe
 
   claim ramp.distance_at(speed) == 0
     or not clears_curve_to(ramp.end, ramp.distance_at(speed) - 1, rows, speed)
-
-  if ramp.start_speed < speed < ramp.end.speed {
-    prove ramp.start_distance <= longest_stop(rows, ramp.end.payload, ramp.start_speed)
-    prove ramp.end.distance <= longest_stop(rows, ramp.end.payload, ramp.end.speed)
-  }
 }
 
 // The envelope is never below a measured point, at its speed or any higher one.
@@ -166,12 +155,6 @@ pub proof fn allows_what_the_rows_support(
 
   stops_in_time(envelope, conditions, speed)
   is_the_highest_curve(envelope, speed)
-  if envelope.stopping_distance(speed) is some(distance) {
-    room = room_to_stop(conditions, speed)
-    prove passes(envelope, conditions, speed) == (room >= distance)
-    more_still_clears(distance, room, envelope.measurements, speed)
-    more_still_clears(room, distance - 1, envelope.measurements, speed)
-  }
 }
 
 spec fn room_to_stop(conditions: Conditions, speed: Int) -> Int {
@@ -240,7 +223,6 @@ pub proof fn other_payloads_never_raise_a_cap(
     speed = cap.speed()
     allows_what_the_rows_support(mixed, conditions, speed)
     allows_what_the_rows_support(alone, conditions, speed)
-    prove reaches(alone.measurements, speed)
     prove every run in alone.measurements {
       clears_curve_to(run, room_to_stop(conditions, speed), alone.measurements, speed)
     } by {

@@ -81,16 +81,8 @@ pub proof fn rounding_keeps_rank(high: Ramp, low: Ramp, speed: MillimetresPerSec
   if high.distance_at(speed) > whole {
     above = high.exact_at(speed)
     below = low.exact_at(speed)
-    prove below.numerator <= whole * below.denominator
-    prove whole * above.denominator < above.numerator
     mul_monotonic(below.numerator, whole * below.denominator, above.denominator)
-    mul_monotonic(whole * above.denominator + 1, above.numerator, below.denominator)
-    prove below.numerator * above.denominator < above.numerator * below.denominator
   }
-}
-
-pub proof fn outranks_is_transitive(a: Ramp, b: Ramp, c: Ramp, speed: MillimetresPerSecond) {
-  claim if a.outranks(b, speed) and b.outranks(c, speed) { a.outranks(c, speed) }
 }
 
 // Ramps rank just as their rows should be named.
