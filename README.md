@@ -46,15 +46,22 @@ The package trusts the table and the conditions, and a cap doesn't expire. It as
 With 100 rows a check takes about 5 µs. With 10,000 it takes about 1 ms, and loading, which is quadratic, about 0.3 s.
 
 ## What's proved
-For every table and all conditions (proved.stet, and the claims beside the code):
+For every table and all conditions (proved.stet, order.stet, and the claims beside the code):
+- The envelope is exactly the one described above: the first whole millimetre on or above every payload's curve. It exists for just the speeds that every payload's measurements reach, and no cap is faster.
+- Over those speeds, it never decreases, and is never below a stop that was measured at that speed or a lower one. Nor is it below the exact line between one payload's neighbouring speeds, or from standing still to its slowest.
 - At a granted cap, and at every speed below it, the reaction distance plus the envelope's stopping distance never exceeds the separation minus the margin.
 - The cap is the fastest speed that passes, and there's a refusal only if no speed above 0 does. A refusal's needed separation is exact.
 - A larger separation never yields a lower cap, or a refusal in place of a cap.
-- The envelope exists for just the speeds that every payload's measurements reach, and no cap is faster.
-- Over those speeds, it never decreases, and is never below a stop that was measured at that speed or a lower one. Nor is it below the exact line between one payload's neighbouring speeds, or from standing still to its slowest.
-- A table is rejected only for the two reasons above, and the row that a cap or a refusal names is in the table.
+- No payload gets a higher cap than a table of just its own rows would give it.
+- A cap or a refusal names the row of the table that NOTES.md says it should, including on a tie.
+- A table is rejected just for the two reasons above. The error says which, and `:never_moved` names a payload that was only measured at 0 mm/s.
+- Reordering the rows, or giving one twice, changes no envelope, cap, refusal, named row or error.
 - Loading and checking always finish, and never panic.
 
-The compiler rejects motion code that builds or alters a cap, decodes one, takes one from a port or edits a loaded envelope. test/forgery.sh tries each.
+The proofs stop at the rows and the conditions that you pass in. They say nothing of how a real machine stops, of whether a reading is fresh, or of what your drive does with a cap. They take the curves from curves.stet, which defines them from the rows and shares no code with the package.
 
-These are only tested: that the envelope is no higher than described above, that the named row is the one that sets the envelope at the blocked speed, that the order of the rows changes no answer, and the wording of messages.
+The compiler rejects motion code that builds or alters a cap or an envelope, decodes either, or takes a cap from a port. A port may return an envelope, but only Stet code can provide that port, and it has to get the envelope from `Envelope.new`. test/forgery.sh tries each.
+
+That protection stops at a host that can write to memory. If you give another language a cap or an envelope inside a handle of your own, C can overwrite the handle's bytes and hand it back, and nothing tests them. So have such a host pass rows and readings, and keep envelopes and caps on the Stet side.
+
+These are only tested: the wording of messages, and that a machine which brakes steadily stops in time at speeds that nobody measured. The times above were measured by hand. The only checks at run time are on the ranges of the numbers that you pass in.
