@@ -64,4 +64,4 @@ The compiler rejects motion code that builds or alters a cap or an envelope, dec
 
 That protection stops at a host that can write to memory. If you give another language a cap or an envelope inside a handle of your own, C can overwrite the handle's bytes and hand it back, and nothing tests them. So have such a host pass rows and readings, and keep envelopes and caps on the Stet side.
 
-These are only tested: the wording of messages, and that a machine which brakes steadily stops in time at speeds that nobody measured. The times above were measured by hand. The only checks at run time are on the ranges of the numbers that you pass in.
+These are only tested: the wording of messages, and that a machine which brakes steadily stops in time at speeds that nobody measured. The times above were measured by hand. The ranges of the numbers that you pass in are checked at run time, and no other rule above relies on such a check.
