@@ -1,0 +1,49 @@
+#!/bin/sh
+# Wraps the package for a host in another language, as README.md advises: the host passes rows and
+# readings, and envelopes and caps stay on the Stet side.
+set -e
+
+package=$PWD
+app=$(mktemp -d)
+trap 'rm -rf "$app"' EXIT
+cd "$app"
+mkdir src
+cp "$package/package.stet" .
+
+quietly() { "$@" > log 2>&1 || { cat log; exit 1; }; }
+
+quietly stet add "$package" acme/speedcap
+
+cat > src/cart.stet <<'END'
+import acme/speedcap { Conditions, Envelope, Measurement, TableError, fastest_allowed }
+
+pub type Cart { envelope: Envelope }
+
+export fn Cart.new(rows: [Measurement]) -> Cart fails TableError {
+  Cart { envelope: Envelope.new(rows) }
+}
+
+export fn Cart.describe(self, conditions: Conditions) -> Text {
+  match fastest_allowed(@envelope, conditions) {
+    :granted(cap) => "at most {cap.speed()} mm/s"
+    :refused(refusal) => "stop until {refusal.needed_separation} mm"
+  }
+}
+END
+quietly stet build src/cart.stet --lib python -o wheel
+python3 -m zipfile -e wheel/*.whl .
+
+python3 - <<'END'
+from stet_cart import Cart, Conditions, Measurement, TableError
+
+with Cart([Measurement(speed=500, payload=0, distance=100)]) as cart:
+    assert cart.describe(Conditions(separation=400, reaction_ms=100, margin=300)) == "at most 330 mm/s"
+    assert cart.describe(Conditions(separation=300, reaction_ms=100, margin=300)) == "stop until 302 mm"
+
+try:
+    Cart([Measurement(speed=0, payload=80, distance=0)])
+except TableError as error:
+    assert str(error) == "payload 80 was only measured at 0 mm/s", error
+else:
+    raise AssertionError("a table that never moved was accepted")
+END
