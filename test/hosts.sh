@@ -14,6 +14,21 @@ quietly() { "$@" > log 2>&1 || { cat log; exit 1; }; }
 
 quietly stet add "$package" acme/speedcap
 
+# Every public type can go to and from every language, apart from those that hold an envelope or a
+# cap. The names are read from speedcap.stet, so that a new type is covered too.
+types=$(sed -nE 's/^pub (type|data) ([A-Za-z0-9]+).*/\2/p' "$package/speedcap.stet" |
+  grep -vxE 'Envelope|SpeedCap|Answer')
+{
+  echo 'import acme/speedcap'
+  n=0
+  for type in $types; do
+    n=$((n + 1))
+    echo "export fn echo_$n(value: speedcap.$type) -> speedcap.$type { value }"
+  done
+} > src/types.stet
+quietly stet check src/types.stet --lib python,rust,go,swift,kotlin,c,js,wasm
+
+# A Python host gets real answers and errors.
 cat > src/cart.stet <<'END'
 import acme/speedcap { Conditions, Envelope, Measurement, TableError, fastest_allowed }
 
