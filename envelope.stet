@@ -4,20 +4,8 @@
 // would pull the line down between two measurements of a heavy one.
 
 import ./curves { is_blocking, is_named_before }
-import ./measurement { Measurement, Millimetres, MillimetresPerSecond }
+import ./measurement { Measurement, Millimetres, MillimetresPerSecond, TableError }
 import ./ramp { Ramp, outranks_follows_rows, ramp_never_falls, rounding_keeps_rank }
-
-// Why a table can't give a cap at any separation.
-pub type TableError = empty | never_moved(Int)
-
-TableError is Shown {
-  fn text(self) -> Text {
-    match self {
-      :empty => "the table has no measurements"
-      :never_moved(payload) => "payload {payload} was only measured at 0 mm/s"
-    }
-  }
-}
 
 pub type Envelope {
   pub readonly measurements: List<Measurement>,

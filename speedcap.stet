@@ -13,7 +13,7 @@ import ./envelope as envelopes
 import ./measurement
 
 pub type Envelope = envelopes.Envelope
-pub type TableError = envelopes.TableError
+pub type TableError = measurement.TableError
 pub type Measurement = measurement.Measurement
 pub type Millimetres = measurement.Millimetres
 pub type MillimetresPerSecond = measurement.MillimetresPerSecond
