@@ -38,6 +38,8 @@ demo/main.stet has the drive behind a port. Build it with `stet build demo/main.
 
 Values are whole millimetres, millimetres per second and milliseconds. Round stopping distances, reaction times and margins up, and measured speeds and separations down. A separation is any Int. The others go from 0 to 1,000,000,000, so check a number from outside with `speedcap.Millimetres.of(n)`, or the same on `MillimetresPerSecond` or `Milliseconds`. A payload is a label in any unit: give all runs with one load the same number.
 
+**Give all repeats of a run the same speed,** the lowest that any of them reached. Otherwise a short stop at 999 mm/s hides a long one at 1,000, and a cap of 999 leaves room for only the short one.
+
 ## The envelope
 Each payload gets its own curve, of straight lines from standing still through its longest stop so far at each measured speed. The envelope is the highest of those curves, rounded up. So a cap holds whichever measured payload is on board. For a known load, make an envelope from just its rows.
 
