@@ -45,7 +45,7 @@ Each payload gets its own curve, of straight lines from standing still through i
 
 The package trusts the table and the conditions, and a cap doesn't expire. It assumes that real stopping distances don't bulge above the lines, and that your margin covers the person's own movement. NOTES.md has these open questions.
 
-With 100 rows a check takes about 5 µs. With 10,000 it takes about 1 ms, and loading, which is quadratic, about 0.3 s.
+With 100 rows a check takes about 5 µs. With 10,000 it takes about 1 ms, and loading about 0.3 s. Loading is quadratic, so 100,000 rows take about 20 s.
 
 ## What's proved
 For every table and all conditions (proved.stet, order.stet, and the claims beside the code):
@@ -62,8 +62,9 @@ For every table and all conditions (proved.stet, order.stet, and the claims besi
 
 The proofs stop at the rows and the conditions that you pass in. They say nothing of how a real machine stops, of whether a reading is fresh, or of what your drive does with a cap. They take the curves from curves.stet, which defines them from the rows and shares no code with the package.
 
-The compiler rejects motion code that builds or alters a cap or an envelope, decodes either, or takes a cap from a port. A port may return an envelope, but only Stet code can provide that port, and it has to get the envelope from `Envelope.new`. test/forgery.sh tries each.
+The compiler rejects motion code that builds, alters or decodes a cap, or takes one from a port. It can only get an envelope from `Envelope.new`, and can't alter that either. test/forgery.sh tries each. That protection has three limits:
+- Any code can call `Envelope.new`, and a cap doesn't say which table it came from. Motion code that loads made-up rows gets a real cap, as fast as it likes.
+- The proofs are about the caps that `fastest_allowed` returns. Nothing else in speedcap.stet makes one, but no proof or test would notice if that changed.
+- A host in C can overwrite a cap or an envelope that it holds, and nothing tests what it hands back. It can hold one if you wrap it in a handle of your own, or mark this package `trusted`. So have a host pass rows and readings, and keep envelopes and caps on the Stet side, as test/hosts.sh does for Python.
 
-That protection stops at a host that can write to memory. If you give another language a cap or an envelope inside a handle of your own, C can overwrite the handle's bytes and hand it back, and nothing tests them. So have such a host pass rows and readings, and keep envelopes and caps on the Stet side.
-
-These are only tested: the wording of messages, and that a machine which brakes steadily stops in time at speeds that nobody measured. The times above were measured by hand. The ranges of the numbers that you pass in are checked at run time, and no other rule above relies on such a check.
+These are only tested: the wording of messages, that rows and readings can be passed from other languages, and that a machine which brakes steadily stops in time at speeds that nobody measured. The times above were measured by hand. The ranges of the numbers that you pass in are checked at run time, and no other rule above relies on such a check.
