@@ -1,12 +1,7 @@
 # Notes
 
 ## Open questions
-1. **When is there a refusal instead of a cap?** The spec's question has no requested speed. So the answer is a cap whenever some speed of 1 mm/s or more passes, and otherwise a refusal, which means "stand still". There's no cap of 0. Both name the measurement that blocked a faster speed.
-2. **Which payload is on board?** The question doesn't say, so a cap has to hold for every payload in the table. If one was only measured up to 1,500 mm/s, no cap is higher, even if the others were measured faster. The envelope ends there too.
-3. **What lies below the slowest measurement?** A straight line from standing still, at 0 mm. Like the lines between measurements, that's only safe if the real curve doesn't bulge above it, as a curve of steady braking doesn't.
-4. **Does the person move?** The spec's rule has no term for it, so the margin has to cover how far a person can come while the machine reacts and stops.
-5. **Who vouches for the inputs?** Every cap passed the check, but for the table and the conditions that the caller gave, and a cap doesn't expire. So motion code can get any cap by loading a table of its own, or reuse an old cap. A drive can look at a cap's conditions, but not at its table or its age. The alternative is for a cap to carry both, and for the drive to test them. Nor can the package notice that a host in C has overwritten a cap or an envelope in memory.
-6. **Should runs at nearly the same speed count as repeats?** They only do if their speeds are equal, so one short stop can hide a long one just above it. Take 160 mm from 500 mm/s, and both 400 and 600 mm from 1,000, with 800 mm of separation, 100 ms to react and a margin of 300. The cap is 795 mm/s. Record the 400 mm run at 999 mm/s and the cap is 999, where a 600 mm stop would end 200 mm inside the margin. The alternatives are a speed tolerance that's given with the table, or lines that never dip below the one to a faster run, which would lower most caps.
+1. **Should runs at nearly the same speed count as repeats?** They only do if their speeds are equal, so one short stop can hide a long one just above it. Take 160 mm from 500 mm/s, and both 400 and 600 mm from 1,000, with 800 mm of separation, 100 ms to react and a margin of 300. The cap is 795 mm/s. Record the 400 mm run at 999 mm/s and the cap is 999, where a 600 mm stop would end 200 mm inside the margin. The alternatives are a speed tolerance that's given with the table, or lines that never dip below the one to a faster run, which would lower most caps.
 
 ## Rules that must always hold
 1. At a granted cap, the reaction distance plus the envelope's stopping distance never exceeds the separation minus the margin.
@@ -18,6 +13,9 @@
 7. The cap is the fastest speed that passes, and a machine is only told to stand still when none does.
 
 ## Other rules
+- The answer is a cap whenever some speed of 1 mm/s or more passes, and otherwise a refusal, which means "stand still". There's no cap of 0. Both name the measurement that blocked a faster speed.
+- A cap has to hold for every payload in the table. If one was only measured up to 1,500 mm/s, no cap is higher, even if the others were measured faster. The envelope ends there too.
+- Below a payload's slowest measurement, its curve is a straight line from standing still, at 0 mm.
 - The reaction distance is the cap times the reaction time, and a fraction of a millimetre counts against the cap.
 - Rows at 0 mm/s are accepted. A distance there counts at every speed, and the first line starts from it.
 - The blocking row is the one whose line is highest, before rounding, at 1 mm/s above the cap (or at 1 mm/s, for a refusal). A row's line counts as 0 up to its payload's next slower speed, and is level after the row. A tie goes to the slower row, and then the larger payload.

@@ -43,9 +43,19 @@ Values are whole millimetres, millimetres per second and milliseconds. Round sto
 ## The envelope
 Each payload gets its own curve, of straight lines from standing still through its longest stop so far at each measured speed. The envelope is the highest of those curves, rounded up. So a cap holds whichever measured payload is on board. For a known load, make an envelope from just its rows.
 
-The package trusts the table and the conditions, and a cap doesn't expire. It assumes that real stopping distances don't bulge above the lines, and that your margin covers the person's own movement. NOTES.md has these open questions.
-
 With 100 rows a check takes about 5 µs. With 10,000 it takes about 1 ms, and loading about 0.3 s. Loading is quadratic, so 100,000 rows take about 20 s.
+
+## Limits
+- **The lines are only safe if real stopping distances don't bulge above them.** Those of steady braking don't.
+- **Your margin has to cover the person's movement,** which is how far they can come while the machine reacts and stops.
+- **The table and the conditions are trusted, and a cap carries neither its table nor its age.** Motion code that loads made-up rows gets a real cap, as fast as it likes, and it can reuse an old cap. A drive with an envelope of its own can ask again with the cap's conditions, and compare, as below. That catches a made-up table, but not a made-up or stale reading.
+- **A host in C can overwrite a cap or an envelope that it holds,** and nothing tests what it hands back. It can hold one if you wrap it in a handle of your own, or mark this package `trusted`. So have a host pass rows and readings, and keep envelopes and caps on the Stet side, as test/hosts.sh does for Python.
+
+```stet
+fn drive_accepts(own: Envelope, cap: SpeedCap) -> Bool {
+  fastest_allowed(own, cap.conditions()) is :granted(again) and cap.speed() <= again.speed()
+}
+```
 
 ## What's proved
 For every table and all conditions (proved.stet, order.stet, and the claims beside the code):
@@ -62,9 +72,6 @@ For every table and all conditions (proved.stet, order.stet, and the claims besi
 
 The proofs stop at the rows and the conditions that you pass in. They say nothing of how a real machine stops, of whether a reading is fresh, or of what your drive does with a cap. They take the curves from curves.stet, which defines them from the rows and shares no code with the package.
 
-The compiler rejects motion code that builds, alters or decodes a cap, or takes one from a port. It can only get an envelope from `Envelope.new`, and can't alter that either. test/forgery.sh tries each. That protection has three limits:
-- Any code can call `Envelope.new`, and a cap doesn't say which table it came from. Motion code that loads made-up rows gets a real cap, as fast as it likes.
-- The proofs are about the caps that `fastest_allowed` returns. Nothing else in speedcap.stet makes one, but no proof or test would notice if that changed.
-- A host in C can overwrite a cap or an envelope that it holds, and nothing tests what it hands back. It can hold one if you wrap it in a handle of your own, or mark this package `trusted`. So have a host pass rows and readings, and keep envelopes and caps on the Stet side, as test/hosts.sh does for Python.
+The compiler rejects motion code that builds, alters or decodes a cap, or takes one from a port. It can only get an envelope from `Envelope.new`, and can't alter that either. test/forgery.sh tries each. The proofs are about the caps that `fastest_allowed` returns. Nothing else in speedcap.stet makes one, but no proof or test would notice if that changed.
 
 These are only tested: the wording of messages, that rows and readings can be passed from other languages, and that a machine which brakes steadily stops in time at speeds that nobody measured. The times above were measured by hand. The ranges of the numbers that you pass in are checked at run time, and no other rule above relies on such a check.

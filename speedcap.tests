@@ -79,6 +79,17 @@ test "of two rows on the same line, the slower is named, whatever its payload" {
   expect cap_at(envelope, 400).limit() == :too_close(slow)
 }
 
+// This is README.md's advice to a drive.
+fn drive_accepts(own: Envelope, cap: SpeedCap) -> Bool {
+  fastest_allowed(own, cap.conditions()) is :granted(again) and cap.speed() <= again.speed()
+}
+
+test "a drive with its own envelope can catch a cap from a made-up table" {
+  made_up = Envelope.new([run(9000, 1)])
+  expect drive_accepts(cart(), cap_at(cart(), 550))
+  expect not drive_accepts(cart(), cap_at(made_up, 550))
+}
+
 test "the largest values don't overflow" {
   most = 1_000_000_000
   envelope = Envelope.new([run(most, most)])
