@@ -16,7 +16,7 @@ pub type Envelope {
   claim @last.speed > 0 and is_last(@last, @measurements)
   claim @ramps.size == @measurements.size
   claim every row, ramp in @ramps {
-    ramp.end == @measurements[row] and ramp.follows(@measurements)
+    ramp.run == @measurements[row] and ramp.follows(@measurements)
   }
 
 // The rows may be in any order, and may repeat a speed. It takes time quadratic in their number.
@@ -31,7 +31,7 @@ pub fn Envelope.new(measurements: [Measurement]) -> Envelope fails TableError {
 
   last = find_last(measurements) else fail :empty
   if last.speed == 0 { fail :never_moved(last.payload) }
-  ramps = measurements.map(end => Ramp.up_to(end, measurements))
+  ramps = measurements.map(run => Ramp.up_to(run, measurements))
   Envelope { measurements: copy measurements, ramps, last }
 }
 
@@ -104,12 +104,12 @@ internal fn Envelope.highest_at(self, speed: MillimetresPerSecond) -> Ramp {
 }
 
 pub proof fn highest_is_blocking(envelope: Envelope, speed: MillimetresPerSecond) {
-  claim is_blocking(envelope.highest_at(speed).end, envelope.measurements, speed)
+  claim is_blocking(envelope.highest_at(speed).run, envelope.measurements, speed)
 
   // No ramp outranks the highest, and ramps rank as their rows do.
   highest = envelope.highest_at(speed)
   prove every row, run in envelope.measurements {
-    not is_named_before(run, highest.end, envelope.measurements, speed)
+    not is_named_before(run, highest.run, envelope.measurements, speed)
   } by {
     outranks_follows_rows(envelope.ramps[row], highest, envelope.measurements, speed)
   }

@@ -30,7 +30,7 @@ test "a lucky short stop doesn't make a dip" {
   envelope = Envelope.new([run(500, 300), run(1000, 250), run(1500, 800)])
   expect envelope.stopping_distance(1000) == 300
   expect envelope.stopping_distance(1250) == 550
-  expect envelope.highest_at(1000).end == run(500, 300)
+  expect envelope.highest_at(1000).run == run(500, 300)
 }
 
 test "a light load's short stop doesn't hide a heavy load's long one" {

@@ -59,8 +59,8 @@ pub proof fn same_answer(a: Envelope, b: Envelope, conditions: Conditions) {
     highest_is_blocking(a, speed + 1)
     highest_is_blocking(b, speed + 1)
     same_blocking_row(
-      a.highest_at(speed + 1).end,
-      b.highest_at(speed + 1).end,
+      a.highest_at(speed + 1).run,
+      b.highest_at(speed + 1).run,
       a.measurements,
       b.measurements,
       speed + 1,

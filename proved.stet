@@ -63,10 +63,10 @@ proof fn clears_one_stretch(envelope: Envelope, run: Measurement, speed: Millime
 
 // A ramp is never above its payload's curve, so a millimetre less doesn't clear that.
 proof fn ramp_is_needed(ramp: Ramp, rows: [Measurement], speed: MillimetresPerSecond) {
-  require rows.has(ramp.end), ramp.follows(rows)
+  require rows.has(ramp.run), ramp.follows(rows)
 
   claim ramp.distance_at(speed) == 0
-    or not clears_curve_to(ramp.end, ramp.distance_at(speed) - 1, rows, speed)
+    or not clears_curve_to(ramp.run, ramp.distance_at(speed) - 1, rows, speed)
 }
 
 // The envelope is never below a measured point, at its speed or any higher one.

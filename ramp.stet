@@ -5,34 +5,34 @@ import ./measurement { Measurement, Millimetres, MillimetresPerSecond }
 
 // A straight line up to a measurement, from the next slower speed that was measured with the same
 // payload. After the measurement it stays level, since going faster never shortens a stop.
-pub data Ramp { start_speed: MillimetresPerSecond, start_distance: Millimetres, end: Measurement }
-  where start_speed <= end.speed and start_distance <= end.distance
+pub data Ramp { start_speed: MillimetresPerSecond, start_distance: Millimetres, run: Measurement }
+  where start_speed <= run.speed and start_distance <= run.distance
 
 // Starts from standing still if nothing slower was measured with this payload.
-pub fn Ramp.up_to(end: Measurement, measurements: [Measurement]) -> Ramp {
-  claim result.end == end and result.follows(measurements)
+pub fn Ramp.up_to(run: Measurement, measurements: [Measurement]) -> Ramp {
+  claim result.run == run and result.follows(measurements)
 
   var start_speed: MillimetresPerSecond = 0, longest: Millimetres = 0
   for other in measurements {
-    if other.payload == end.payload and other.speed < end.speed {
+    if other.payload == run.payload and other.speed < run.speed {
       start_speed = max(start_speed, other.speed)
       longest = max(longest, other.distance)
     }
   }
 
   // If a slower run took longer to stop, its own ramp is the higher one, and this one is level.
-  Ramp { start_speed, start_distance: min(longest, end.distance), end }
+  Ramp { start_speed, start_distance: min(longest, run.distance), run }
 }
 
 // Returns 0 up to the start, which is left to the slower measurements' ramps.
 pub fn Ramp.distance_at(self, speed: MillimetresPerSecond) -> Millimetres {
-  claim result <= @end.distance
-  claim if speed >= @end.speed { result == @end.distance }
+  claim result <= @run.distance
+  claim if speed >= @run.speed { result == @run.distance }
 
   // In between, it's the first whole millimetre that isn't below the line.
-  claim if @start_speed < speed < @end.speed {
-    covers_line(result, speed, @start_speed, @start_distance, @end)
-      and not covers_line(result - 1, speed, @start_speed, @start_distance, @end)
+  claim if @start_speed < speed < @run.speed {
+    covers_line(result, speed, @start_speed, @start_distance, @run)
+      and not covers_line(result - 1, speed, @start_speed, @start_distance, @run)
   }
 
   exact = @exact_at(speed)
@@ -46,18 +46,18 @@ pub fn Ramp.outranks(self, other: Ramp, speed: MillimetresPerSecond) -> Bool {
   theirs = other.exact_at(speed)
   lead = i128(ours.numerator) * theirs.denominator - i128(theirs.numerator) * ours.denominator
   if lead != 0 { return lead > 0 }
-  if @end.speed != other.end.speed { return @end.speed < other.end.speed }
-  @end.payload > other.end.payload
+  if @run.speed != other.run.speed { return @run.speed < other.run.speed }
+  @run.payload > other.run.payload
 }
 
 data Fraction { numerator: Int, denominator: Int } where numerator >= 0 and denominator > 0
 
 fn Ramp.exact_at(self, speed: MillimetresPerSecond) -> Fraction {
-  if speed >= @end.speed { return Fraction { numerator: @end.distance, denominator: 1 } }
+  if speed >= @run.speed { return Fraction { numerator: @run.distance, denominator: 1 } }
   if speed <= @start_speed { return Fraction { numerator: 0, denominator: 1 } }
   Fraction {
-    numerator: @start_distance * (@end.speed - speed) + @end.distance * (speed - @start_speed),
-    denominator: @end.speed - @start_speed,
+    numerator: @start_distance * (@run.speed - speed) + @run.distance * (speed - @start_speed),
+    denominator: @run.speed - @start_speed,
   }
 }
 
@@ -94,13 +94,13 @@ pub proof fn outranks_follows_rows(
 ) {
   require a.follows(rows), b.follows(rows)
 
-  claim a.outranks(b, speed) == is_named_before(a.end, b.end, rows, speed)
+  claim a.outranks(b, speed) == is_named_before(a.run, b.run, rows, speed)
 }
 
 pub proof fn above_ramp_covers_line(ramp: Ramp, distance: Int, speed: MillimetresPerSecond) {
-  require ramp.start_speed < speed < ramp.end.speed, distance >= ramp.distance_at(speed)
+  require ramp.start_speed < speed < ramp.run.speed, distance >= ramp.distance_at(speed)
 
-  claim covers_line(distance, speed, ramp.start_speed, ramp.start_distance, ramp.end)
+  claim covers_line(distance, speed, ramp.start_speed, ramp.start_distance, ramp.run)
 }
 
 // Whether a distance at some speed is on or above the exact line from a start to a measurement.
@@ -118,7 +118,7 @@ pub spec fn covers_line(
 // Whether the ramp starts at the next slower speed that was measured with its payload, and at the
 // longest of the slower runs, as far as its own distance allows.
 pub spec fn Ramp.follows(self, measurements: [Measurement]) -> Bool {
-  @start_speed == speed_before(measurements, @end.payload, @end.speed)
+  @start_speed == speed_before(measurements, @run.payload, @run.speed)
     and @start_distance
-      == min(longest_stop(measurements, @end.payload, @end.speed - 1), @end.distance)
+      == min(longest_stop(measurements, @run.payload, @run.speed - 1), @run.distance)
 }

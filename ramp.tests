@@ -11,14 +11,16 @@ test "the slowest measurement's ramp starts from standing still" {
 }
 
 test "a ramp starts from the longest of its own payload's slower runs" {
-  end = run(1000, 600)
+  measured = run(1000, 600)
   others = [run(500, 180), run(750, 200, payload: 80), run(400, 200), run(1000, 590)]
-  expect Ramp.up_to(end, others) == Ramp { start_speed: 500, start_distance: 200, end }
+  expect Ramp.up_to(measured, others)
+    == Ramp { start_speed: 500, start_distance: 200, run: measured }
 }
 
 test "a lucky short stop has a level ramp" {
-  end = run(1000, 150)
-  expect Ramp.up_to(end, [run(500, 200)]) == Ramp { start_speed: 500, start_distance: 150, end }
+  measured = run(1000, 150)
+  expect Ramp.up_to(measured, [run(500, 200)])
+    == Ramp { start_speed: 500, start_distance: 150, run: measured }
 }
 
 test "the largest values don't overflow" {

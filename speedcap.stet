@@ -89,7 +89,7 @@ pub fn fastest_allowed(envelope: Envelope, conditions: Conditions) -> Answer {
   speed = search(envelope, conditions)
   if speed == 0 {
     return :refused(Refusal {
-      blocked_by: envelope.highest_at(1).end,
+      blocked_by: envelope.highest_at(1).run,
       needed_separation: separation_for(envelope, conditions, 1),
     })
   }
@@ -97,7 +97,7 @@ pub fn fastest_allowed(envelope: Envelope, conditions: Conditions) -> Answer {
   limit: Limit = if speed == envelope.last.speed {
     :end_of_table(envelope.last)
   } else {
-    :too_close(envelope.highest_at(speed + 1).end)
+    :too_close(envelope.highest_at(speed + 1).run)
   }
 
   :granted(SpeedCap { grant: Checked(Grant { speed, conditions, limit }) })
