@@ -10,12 +10,15 @@ import acme/speedcap { Conditions, Envelope, Measurement, SpeedCap, fastest_allo
 fn drive(cap: SpeedCap) { Console.print("at most {cap.speed()} mm/s") }
 
 fn main() {
-  envelope = Envelope.new([
+  rows = [
     Measurement { speed: 500, payload: 0, distance: 110 },
     Measurement { speed: 1000, payload: 0, distance: 340 },
     Measurement { speed: 500, payload: 150, distance: 160 },
     Measurement { speed: 1000, payload: 150, distance: 520 },
-  ])
+  ]
+
+  // The repeats of each run reached speeds within 20 mm/s of each other.
+  envelope = Envelope.new(rows, tolerance: 20)
 
   // Ask again with every sensor reading.
   match fastest_allowed(envelope, Conditions { separation: 1000, reaction_ms: 120, margin: 500 }) {
@@ -29,7 +32,7 @@ demo/main.stet has the drive behind a port. Build it with `stet build demo/main.
 
 | Call | What it does |
 |-|-|
-| `Envelope.new(rows)` | Loads a table, in any order. It fails if there are no rows, or a payload was only measured at 0 mm/s. |
+| `Envelope.new(rows, tolerance)` | Loads a table, in any order, with a speed tolerance in mm/s. It fails if there are no rows, or a payload was only measured at 0 mm/s. |
 | `envelope.stopping_distance(speed)` | Returns the envelope at a speed, or none above the fastest that every payload was measured at. |
 | `fastest_allowed(envelope, conditions)` | Returns `:granted(cap)`, or `:refused(refusal)` if not even 1 mm/s passes. |
 | `cap.speed()`, `cap.conditions()` | The cap, and what it was checked against. |

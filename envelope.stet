@@ -9,6 +9,8 @@ import ./ramp { Ramp, outranks_follows_rows, ramp_never_falls, rounding_keeps_ra
 
 pub type Envelope {
   pub readonly measurements: List<Measurement>,
+  // How much faster a stop may have been made, and still count at a speed that was measured.
+  pub readonly tolerance: MillimetresPerSecond,
   internal readonly ramps: List<Ramp>,
   // The fastest run of the payload whose measurements end first. The envelope ends there too.
   pub readonly last: Measurement,
@@ -20,8 +22,12 @@ pub type Envelope {
   }
 
 // The rows may be in any order, and may repeat a speed. It takes time quadratic in their number.
-pub fn Envelope.new(measurements: [Measurement]) -> Envelope fails TableError {
-  claim if succeeds { result.measurements == measurements }
+pub fn Envelope.new(measurements: [Measurement], tolerance: MillimetresPerSecond) -> Envelope
+    fails TableError {
+  claim if succeeds {
+    result.measurements == measurements and result.tolerance == tolerance
+  }
+
   claim succeeds == (measurements.size > 0 and reaches(measurements, 1))
   claim (fails :empty) == measurements.is_empty()
   claim if fails :never_moved(payload) {
@@ -32,7 +38,7 @@ pub fn Envelope.new(measurements: [Measurement]) -> Envelope fails TableError {
   last = find_last(measurements) else fail :empty
   if last.speed == 0 { fail :never_moved(last.payload) }
   ramps = measurements.map(run => Ramp.up_to(run, measurements))
-  Envelope { measurements: copy measurements, ramps, last }
+  Envelope { measurements: copy measurements, tolerance, ramps, last }
 }
 
 fn find_last(measurements: [Measurement]) -> Measurement? {

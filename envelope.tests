@@ -1,8 +1,8 @@
 import ./helpers { SmallRun, model_distance, run, table_of }
 
 test "a table that could never give a cap is rejected" {
-  expect Envelope.new([]) fails :empty
-  expect Envelope.new([run(500, 100), run(0, 0, payload: 80)]) fails :never_moved(80)
+  expect Envelope.new([], tolerance: 0) fails :empty
+  expect Envelope.new([run(500, 100), run(0, 0, payload: 80)], tolerance: 0) fails :never_moved(80)
   expect "{TableError.empty}" == "the table has no measurements"
   expect "{TableError.never_moved(80)}" == "payload 80 was only measured at 0 mm/s"
 }
@@ -10,16 +10,17 @@ test "a table that could never give a cap is rejected" {
 test "a rejected table names the payload that never moved, wherever its row is" {
   var rows: List<Measurement> = [run(0, 9), run(500, 100), run(500, 300, payload: 150)]
   rows.insert(each(0..=3), run(0, 0, payload: 80))
-  expect Envelope.new(rows) fails :never_moved(80)
+  expect Envelope.new(rows, tolerance: 0) fails :never_moved(80)
 }
 
 test "of several payloads that never moved, the longest stop is named, and then the larger" {
   rows: List<Measurement> = [run(0, 5, payload: 1), run(0, 5, payload: 2), run(0, 4, payload: 3)]
-  expect Envelope.new(each(rows, rows.reversed())) fails :never_moved(2)
+  expect Envelope.new(each(rows, rows.reversed()), tolerance: 0) fails :never_moved(2)
 }
 
 test "the worst of repeated runs counts, in any order" {
-  envelope = Envelope.new([run(1000, 580), run(500, 200), run(1000, 601), run(500, 190)])
+  envelope =
+    Envelope.new([run(1000, 580), run(500, 200), run(1000, 601), run(500, 190)], tolerance: 0)
   expect envelope.stopping_distance(0) == 0
   expect envelope.stopping_distance(500) == 200
   expect envelope.stopping_distance(750) == 401
@@ -27,7 +28,7 @@ test "the worst of repeated runs counts, in any order" {
 }
 
 test "a lucky short stop doesn't make a dip" {
-  envelope = Envelope.new([run(500, 300), run(1000, 250), run(1500, 800)])
+  envelope = Envelope.new([run(500, 300), run(1000, 250), run(1500, 800)], tolerance: 0)
   expect envelope.stopping_distance(1000) == 300
   expect envelope.stopping_distance(1250) == 550
   expect envelope.highest_at(1000).run == run(500, 300)
@@ -35,42 +36,45 @@ test "a lucky short stop doesn't make a dip" {
 
 test "a light load's short stop doesn't hide a heavy load's long one" {
   heavy = [run(500, 400, payload: 80), run(1500, 2000, payload: 80)]
-  envelope = Envelope.new(heavy + [run(1000, 450), run(1500, 900)])
+  envelope = Envelope.new(heavy + [run(1000, 450), run(1500, 900)], tolerance: 0)
   expect envelope.stopping_distance(1000) == 1200
 }
 
 test "the envelope ends where the first payload's measurements do" {
-  envelope = Envelope.new([run(2000, 900), run(1500, 800, payload: 80)])
+  envelope = Envelope.new([run(2000, 900), run(1500, 800, payload: 80)], tolerance: 0)
   expect envelope.last == run(1500, 800, payload: 80)
   expect envelope.stopping_distance(1500) == 800
   expect envelope.stopping_distance(1501) is none
 }
 
 test "of several runs at the top speed, the envelope ends at the longest" {
-  expect Envelope.new([run(1, 0), run(1, 1)]).last == run(1, 1)
-  expect Envelope.new([run(1, 1), run(1, 0, payload: 80)]).last == run(1, 1)
+  expect Envelope.new([run(1, 0), run(1, 1)], tolerance: 0).last == run(1, 1)
+  expect Envelope.new([run(1, 1), run(1, 0, payload: 80)], tolerance: 0).last == run(1, 1)
 }
 
 test "of equally long stops at the top speed, the envelope ends at the larger payload" {
   light = run(500, 200, payload: -1)
   heavy = run(500, 200, payload: 80)
-  expect Envelope.new(each([light, heavy], [heavy, light])).last == heavy
+  expect Envelope.new(each([light, heavy], [heavy, light]), tolerance: 0).last == heavy
 }
 
 test "a payload that was also measured faster doesn't end the envelope" {
-  envelope = Envelope.new([run(500, 900, payload: 80), run(600, 950, payload: 80), run(500, 100)])
+  envelope = Envelope.new(
+    [run(500, 900, payload: 80), run(600, 950, payload: 80), run(500, 100)],
+    tolerance: 0,
+  )
   expect envelope.last == run(500, 100)
 }
 
 test "a distance that was measured at rest counts at every speed" {
-  envelope = Envelope.new([run(0, 30), run(100, 50)])
+  envelope = Envelope.new([run(0, 30), run(100, 50)], tolerance: 0)
   expect envelope.stopping_distance(0) == 30
   expect envelope.stopping_distance(50) == 40
 }
 
 test "the envelope matches a plain model at every speed" (runs: List<SmallRun>) {
   measurements = table_of(runs)
-  envelope = Envelope.new(measurements) catch _ {
+  envelope = Envelope.new(measurements, tolerance: 0) catch _ {
     expect measurements.is_empty() or model_distance(measurements, 1) is none
     return
   }

@@ -15,12 +15,12 @@ spec fn same_rows(a: [Measurement], b: [Measurement]) -> Bool {
   (every run in a { b.has(run) }) and every run in b { a.has(run) }
 }
 
-pub proof fn same_rejection(a: [Measurement], b: [Measurement]) {
+pub proof fn same_rejection(a: [Measurement], b: [Measurement], tolerance: MillimetresPerSecond) {
   require same_rows(a, b)
 
-  claim if Envelope.new(a) fails :empty { Envelope.new(b) fails :empty }
-  claim if Envelope.new(a) fails :never_moved(payload) {
-    Envelope.new(b) fails :never_moved(payload)
+  claim if Envelope.new(a, tolerance) fails :empty { Envelope.new(b, tolerance) fails :empty }
+  claim if Envelope.new(a, tolerance) fails :never_moved(payload) {
+    Envelope.new(b, tolerance) fails :never_moved(payload)
   }
 }
 

@@ -1,12 +1,10 @@
 import ./helpers { SmallRun, model_distance, run, table_of }
 
 fn cart() -> Envelope {
-  Envelope.new([
-    run(500, 150),
-    run(1000, 400),
-    run(500, 200, payload: 80),
-    run(1000, 600, payload: 80),
-  ])
+  Envelope.new(
+    [run(500, 150), run(1000, 400), run(500, 200, payload: 80), run(1000, 600, payload: 80)],
+    tolerance: 0,
+  )
 }
 
 fn ask(envelope: Envelope, separation: Int) -> Answer {
@@ -39,7 +37,7 @@ test "a cap names the measurement that blocked a faster speed" {
 }
 
 test "no separation allows a speed that some payload wasn't measured at" {
-  envelope = Envelope.new([run(2000, 900), run(1500, 800, payload: 80)])
+  envelope = Envelope.new([run(2000, 900), run(1500, 800, payload: 80)], tolerance: 0)
   cap = cap_at(envelope, each(1250, 100_000, Int.max_value()))
   expect cap.speed() == 1500 and cap.limit() == :end_of_table(run(1500, 800, payload: 80))
 }
@@ -55,18 +53,19 @@ test "a person who is too close gets a refusal that says what's needed" {
 test "a refusal names the worst measurement, though at 1 mm/s they all round to 1 mm" {
   light = run(100, 5)
   heavy = run(500, 400, payload: 80)
-  expect refusal_at(Envelope.new(each([light, heavy], [heavy, light])), 300).blocked_by == heavy
+  envelope = Envelope.new(each([light, heavy], [heavy, light]), tolerance: 0)
+  expect refusal_at(envelope, 300).blocked_by == heavy
 }
 
 test "where the envelope is still 0, a refusal names the slowest measurement" {
-  refusal = refusal_at(Envelope.new([run(900, 300), run(10, 0)]), 300)
+  refusal = refusal_at(Envelope.new([run(900, 300), run(10, 0)], tolerance: 0), 300)
   expect refusal.blocked_by == run(10, 0)
 }
 
 test "of two rows on the same line, the larger payload is named" {
   light = run(500, 200, payload: -1)
   heavy = run(500, 200, payload: 80)
-  envelope = Envelope.new(each([light, heavy], [heavy, light]))
+  envelope = Envelope.new(each([light, heavy], [heavy, light]), tolerance: 0)
   expect refusal_at(envelope, 300).blocked_by == heavy
   expect cap_at(envelope, 400).limit() == :too_close(heavy)
 }
@@ -74,7 +73,7 @@ test "of two rows on the same line, the larger payload is named" {
 test "of two rows on the same line, the slower is named, whatever its payload" {
   slow = run(500, 200)
   fast = run(1000, 400, payload: 80)
-  envelope = Envelope.new(each([slow, fast], [fast, slow]))
+  envelope = Envelope.new(each([slow, fast], [fast, slow]), tolerance: 0)
   expect refusal_at(envelope, 300).blocked_by == slow
   expect cap_at(envelope, 400).limit() == :too_close(slow)
 }
@@ -85,14 +84,14 @@ fn drive_accepts(own: Envelope, cap: SpeedCap) -> Bool {
 }
 
 test "a drive with its own envelope can catch a cap from a made-up table" {
-  made_up = Envelope.new([run(9000, 1)])
+  made_up = Envelope.new([run(9000, 1)], tolerance: 0)
   expect drive_accepts(cart(), cap_at(cart(), 550))
   expect not drive_accepts(cart(), cap_at(made_up, 550))
 }
 
 test "the largest values don't overflow" {
   most = 1_000_000_000
-  envelope = Envelope.new([run(most, most)])
+  envelope = Envelope.new([run(most, most)], tolerance: 0)
   conditions = Conditions { separation: Int.max_value(), reaction_ms: most, margin: most }
   expect fastest_allowed(envelope, conditions) is :granted(cap) and cap.speed() == most
 }
@@ -106,7 +105,7 @@ test "the answer matches a model that tries every speed" (
 ) {
   SmallConditions { separation, reaction_ms, margin } = small
   measurements = table_of(runs)
-  envelope = Envelope.new(measurements) catch _ { return }
+  envelope = Envelope.new(measurements, tolerance: 0) catch _ { return }
 
   var expected = 0
   for speed in 1..=41 {
@@ -125,7 +124,7 @@ test "the named measurement sets the envelope at the speed that was blocked" (
   separation: u8,
 ) {
   measurements = table_of(runs)
-  envelope = Envelope.new(measurements) catch _ { return }
+  envelope = Envelope.new(measurements, tolerance: 0) catch _ { return }
   (named, speed) = match ask(envelope, 300 + Int(separation)) {
     :refused(refusal) => (refusal.blocked_by, 1)
     :granted(cap) => {
@@ -143,8 +142,8 @@ test "the named measurement sets the envelope at the speed that was blocked" (
 
 test "the order of the rows changes no answer" (runs: List<SmallRun>, separation: u8) {
   measurements = table_of(runs)
-  forward = Envelope.new(measurements) catch _ { return }
-  backward = Envelope.new(measurements.reversed())
+  forward = Envelope.new(measurements, tolerance: 0) catch _ { return }
+  backward = Envelope.new(measurements.reversed(), tolerance: 0)
   expect forward.last == backward.last
   expect summary(ask(forward, 300 + Int(separation)))
     == summary(ask(backward, 300 + Int(separation)))
@@ -173,7 +172,7 @@ test "a machine that brakes steadily stops in time, at speeds that nobody measur
   measurements = trials.map(
     trial => run(trial.speed, real_stop(trial.speed, 150 * trial.payload), 150 * trial.payload)
   )
-  envelope = Envelope.new(measurements) catch _ { return }
+  envelope = Envelope.new(measurements, tolerance: 0) catch _ { return }
   :granted(cap) = ask(envelope, separation) else return
   for each in measurements {
     // In exact arithmetic, with both sides multiplied by 2000 times the deceleration.

@@ -41,7 +41,7 @@ PrintedDrive is Drive {
 }
 
 fn main() {
-  envelope = Envelope.new(trials)
+  envelope = Envelope.new(trials, tolerance: 20)
   with Drive = PrintedDrive {} {
     for separation in [4000, 1400, 650, 450] { on_reading(envelope, separation) }
   }

@@ -18,7 +18,7 @@ build() {
 import acme/speedcap { Conditions, Envelope, Measurement, SpeedCap, fastest_allowed }
 $1
 fn main() {
-  var envelope = Envelope.new([Measurement { speed: 500, payload: 0, distance: 100 }])
+  var envelope = Envelope.new([Measurement { speed: 500, payload: 0, distance: 100 }], tolerance: 0)
   conditions = Conditions { separation: 400, reaction_ms: 100, margin: 300 }
   :granted(cap) = fastest_allowed(envelope, conditions) else return
   var held = cap
@@ -36,6 +36,9 @@ rejected() {
 
 build '' '' || { cat log; exit 1; }
 test "$(./motion)" = 330
+
+# Loading a table without choosing a tolerance.
+rejected arg-count '' 'envelope = Envelope.new(envelope.measurements)'
 
 # Building or altering a cap.
 rejected private-field '' 'held = SpeedCap {}'
@@ -58,6 +61,7 @@ Saved is Json' ''
 rejected private-field '' 'envelope.ramps.clear()'
 rejected private-field '' 'envelope.measurements.clear()'
 rejected private-field '' 'envelope.last.speed = 9000'
+rejected private-field '' 'envelope.tolerance = 20'
 
 # Building an envelope without Envelope.new, which would give caps that no table supports.
 rejected private-field '' 'envelope = Envelope { ..envelope, measurements: [] }'

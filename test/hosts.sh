@@ -30,12 +30,14 @@ quietly stet check src/types.stet --lib python,rust,go,swift,kotlin,c,js,wasm
 
 # A Python host gets real answers and errors.
 cat > src/cart.stet <<'END'
-import acme/speedcap { Conditions, Envelope, Measurement, TableError, fastest_allowed }
+import acme/speedcap {
+  Conditions, Envelope, Measurement, MillimetresPerSecond, TableError, fastest_allowed,
+}
 
 pub type Cart { envelope: Envelope }
 
-export fn Cart.new(rows: [Measurement]) -> Cart fails TableError {
-  Cart { envelope: Envelope.new(rows) }
+export fn Cart.new(rows: [Measurement], tolerance: MillimetresPerSecond) -> Cart fails TableError {
+  Cart { envelope: Envelope.new(rows, tolerance) }
 }
 
 export fn Cart.describe(self, conditions: Conditions) -> Text {
@@ -51,12 +53,12 @@ python3 -m zipfile -e wheel/*.whl .
 python3 - <<'END'
 from stet_cart import Cart, Conditions, Measurement, TableError
 
-with Cart([Measurement(speed=500, payload=0, distance=100)]) as cart:
+with Cart([Measurement(speed=500, payload=0, distance=100)], 0) as cart:
     assert cart.describe(Conditions(separation=400, reaction_ms=100, margin=300)) == "at most 330 mm/s"
     assert cart.describe(Conditions(separation=300, reaction_ms=100, margin=300)) == "stop until 302 mm"
 
 try:
-    Cart([Measurement(speed=0, payload=80, distance=0)])
+    Cart([Measurement(speed=0, payload=80, distance=0)], 0)
 except TableError as error:
     assert str(error) == "payload 80 was only measured at 0 mm/s", error
 else:

@@ -12,7 +12,7 @@ fn main() -> u8 {
   })
 
   started = Clock.monotonic()
-  envelope = Envelope.new(measurements)
+  envelope = Envelope.new(measurements, tolerance: 0)
   loaded = Clock.monotonic()
   for step in 1..=100 {
     // A second to react doubles the distance.
