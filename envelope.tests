@@ -72,6 +72,20 @@ test "a distance that was measured at rest counts at every speed" {
   expect envelope.stopping_distance(50) == 40
 }
 
+test "a tolerance doesn't chain from run to run" {
+  envelope = Envelope.new([run(980, 400), run(990, 450), run(1000, 600)], tolerance: 10)
+  expect envelope.stopping_distance(490) == 225
+  expect envelope.stopping_distance(980) == 450
+  expect envelope.stopping_distance(985) == 525
+  expect envelope.stopping_distance(990) == 600
+}
+
+test "a tolerance doesn't reach another payload's runs" {
+  heavy = [run(1000, 520, payload: 150), run(2000, 1500, payload: 150)]
+  envelope = Envelope.new([run(990, 340), run(2000, 1400)] + heavy, tolerance: each(0, 10))
+  expect envelope.stopping_distance(990) == 515
+}
+
 test "the envelope matches a plain model at every speed" (runs: List<SmallRun>) {
   measurements = table_of(runs)
   envelope = Envelope.new(measurements, tolerance: 0) catch _ {

@@ -78,6 +78,49 @@ test "of two rows on the same line, the slower is named, whatever its payload" {
   expect cap_at(envelope, 400).limit() == :too_close(slow)
 }
 
+// The last two rows are repeats, and the one that fell short of 1000 mm/s had the shorter stop.
+fn repeats(slower: MillimetresPerSecond, tolerance: MillimetresPerSecond) -> Envelope {
+  Envelope.new([run(500, 160), run(slower, 400), run(1000, 600)], tolerance)
+}
+
+test "a short stop doesn't hide a long one from within the tolerance" {
+  envelope = repeats(999, tolerance: each(1, 20))
+  expect summary(ask(envelope, 800)) == (794, :too_close(run(1000, 600)))
+  expect envelope.stopping_distance(999) == 600
+}
+
+test "at a tolerance of 0, only equal speeds are repeats" {
+  envelope = repeats(999, tolerance: 0)
+  expect envelope.stopping_distance(999) == 400
+  expect cap_at(envelope, 800).speed() == 999
+}
+
+test "a tolerance reaches just as far as it says" {
+  expect repeats(980, tolerance: 20).stopping_distance(740) == 380
+  expect cap_at(repeats(980, tolerance: 20), 800).speed() == 784
+  expect repeats(980, tolerance: 19).stopping_distance(740) == 280
+  expect cap_at(repeats(980, tolerance: 19), 800).speed() == 980
+}
+
+test "a tolerance doesn't move the end of the table" {
+  envelope = repeats(999, tolerance: 20)
+  expect summary(ask(envelope, 5000)) == (1000, :end_of_table(run(1000, 600)))
+  expect envelope.stopping_distance(1001) is none
+}
+
+test "a row that counts at a slower speed is named as it was recorded" {
+  envelope = Envelope.new([run(500, 100), run(510, 160), run(1000, 520)], tolerance: 10)
+  expect refusal_at(envelope, 300) == Refusal { blocked_by: run(510, 160), needed_separation: 302 }
+  expect summary(ask(envelope, 302)) == (3, :too_close(run(510, 160)))
+}
+
+test "README.md's example gets its cap" {
+  heavy = [run(500, 160, payload: 150), run(1000, 520, payload: 150)]
+  envelope = Envelope.new([run(500, 110), run(1000, 340)] + heavy, tolerance: 20)
+  conditions = Conditions { separation: 1000, reaction_ms: 120, margin: 500 }
+  expect fastest_allowed(envelope, conditions) is :granted(cap) and cap.speed() == 833
+}
+
 // This is README.md's advice to a drive.
 fn drive_accepts(own: Envelope, cap: SpeedCap) -> Bool {
   fastest_allowed(own, cap.conditions()) is :granted(again) and cap.speed() <= again.speed()
