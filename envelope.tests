@@ -1,4 +1,4 @@
-import ./helpers { SmallRun, model_distance, run, table_of }
+import ./helpers { SmallRun, SmallTolerance, model_distance, run, table_of }
 
 test "a table that could never give a cap is rejected" {
   expect Envelope.new([], tolerance: 0) fails :empty
@@ -86,15 +86,18 @@ test "a tolerance doesn't reach another payload's runs" {
   expect envelope.stopping_distance(990) == 515
 }
 
-test "the envelope matches a plain model at every speed" (runs: List<SmallRun>) {
+test "the envelope matches a plain model at every speed" (
+  runs: List<SmallRun>,
+  tolerance: SmallTolerance,
+) {
   measurements = table_of(runs)
-  envelope = Envelope.new(measurements, tolerance: 0) catch _ {
-    expect measurements.is_empty() or model_distance(measurements, 1) is none
+  envelope = Envelope.new(measurements, tolerance) catch _ {
+    expect measurements.is_empty() or model_distance(measurements, tolerance, 1) is none
     return
   }
 
   for speed in 0..=41 {
     expect envelope.stopping_distance(speed).map(mm => Int(mm))
-      == model_distance(measurements, speed)
+      == model_distance(measurements, tolerance, speed)
   }
 }

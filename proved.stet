@@ -76,6 +76,21 @@ pub proof fn covers_every_run(envelope: Envelope, run: Measurement, speed: Milli
   claim if envelope.stopping_distance(speed) is some(distance) { distance >= run.distance }
 }
 
+// From a speed where a payload was measured, the envelope is never below a stop that this payload
+// made from up to the tolerance faster.
+pub proof fn covers_every_repeat(
+  envelope: Envelope,
+  run: Measurement,
+  repeat: Measurement,
+  speed: MillimetresPerSecond,
+) {
+  require envelope.measurements.has(run), envelope.measurements.has(repeat)
+  require repeat.payload == run.payload, repeat.speed <= run.speed + envelope.tolerance
+  require run.speed <= speed
+
+  claim if envelope.stopping_distance(speed) is some(distance) { distance >= repeat.distance }
+}
+
 // Between two neighbouring speeds of one payload, the envelope is never below the exact straight
 // line, whatever was measured with other payloads.
 pub proof fn covers_every_line(
@@ -174,7 +189,7 @@ pub proof fn more_room_is_never_slower(envelope: Envelope, tight: Conditions, ro
   }
 }
 
-// The next three are about harm, and don't depend on how the envelope is drawn.
+// The next four are about harm, and don't depend on how the envelope is drawn.
 
 // If any stop that was really measured at or below the cap happened again, it would end outside the
 // margin.
@@ -187,6 +202,23 @@ pub proof fn no_measured_stop_reaches_the_margin(
 
   claim if fastest_allowed(envelope, conditions) is :granted(cap) and run.speed <= cap.speed() {
     1000 * (conditions.separation - run.distance) - cap.speed() * conditions.reaction_ms
+      >= 1000 * conditions.margin
+  }
+}
+
+// A cap that's as fast as a run leaves room for the stop of any of its repeats, however short its
+// own was.
+pub proof fn no_repeat_reaches_the_margin(
+  envelope: Envelope,
+  conditions: Conditions,
+  run: Measurement,
+  repeat: Measurement,
+) {
+  require envelope.measurements.has(run), envelope.measurements.has(repeat)
+  require repeat.payload == run.payload, repeat.speed - run.speed <= envelope.tolerance
+
+  claim if fastest_allowed(envelope, conditions) is :granted(cap) and run.speed <= cap.speed() {
+    1000 * (conditions.separation - repeat.distance) - cap.speed() * conditions.reaction_ms
       >= 1000 * conditions.margin
   }
 }

@@ -1,4 +1,4 @@
-import ./helpers { SmallRun, model_distance, run, table_of }
+import ./helpers { SmallRun, SmallTolerance, model_distance, run, table_of }
 
 fn cart() -> Envelope {
   Envelope.new(
@@ -144,15 +144,16 @@ data SmallConditions { separation: Int, reaction_ms: Int, margin: Int }
 
 test "the answer matches a model that tries every speed" (
   runs: List<SmallRun>,
+  tolerance: SmallTolerance,
   small: SmallConditions,
 ) {
   SmallConditions { separation, reaction_ms, margin } = small
   measurements = table_of(runs)
-  envelope = Envelope.new(measurements, tolerance: 0) catch _ { return }
+  envelope = Envelope.new(measurements, tolerance) catch _ { return }
 
   var expected = 0
   for speed in 1..=41 {
-    distance = model_distance(measurements, speed) else continue
+    distance = model_distance(measurements, tolerance, speed) else continue
     if speed * reaction_ms <= 1000 * (separation - margin - distance) { expected = speed }
   }
 
@@ -164,10 +165,11 @@ test "the answer matches a model that tries every speed" (
 
 test "the named measurement sets the envelope at the speed that was blocked" (
   runs: List<SmallRun>,
+  tolerance: SmallTolerance,
   separation: u8,
 ) {
   measurements = table_of(runs)
-  envelope = Envelope.new(measurements, tolerance: 0) catch _ { return }
+  envelope = Envelope.new(measurements, tolerance) catch _ { return }
   (named, speed) = match ask(envelope, 300 + Int(separation)) {
     :refused(refusal) => (refusal.blocked_by, 1)
     :granted(cap) => {
@@ -180,13 +182,18 @@ test "the named measurement sets the envelope at the speed that was blocked" (
   alone = measurements.filter(
     each => each == named or (each.payload == named.payload and each.speed < named.speed)
   )
-  expect model_distance(alone, min(speed, named.speed)) == model_distance(measurements, speed)
+  expect model_distance(alone, tolerance, min(speed, named.speed))
+    == model_distance(measurements, tolerance, speed)
 }
 
-test "the order of the rows changes no answer" (runs: List<SmallRun>, separation: u8) {
+test "the order of the rows changes no answer" (
+  runs: List<SmallRun>,
+  tolerance: SmallTolerance,
+  separation: u8,
+) {
   measurements = table_of(runs)
-  forward = Envelope.new(measurements, tolerance: 0) catch _ { return }
-  backward = Envelope.new(measurements.reversed(), tolerance: 0)
+  forward = Envelope.new(measurements, tolerance) catch _ { return }
+  backward = Envelope.new(measurements.reversed(), tolerance)
   expect forward.last == backward.last
   expect summary(ask(forward, 300 + Int(separation)))
     == summary(ask(backward, 300 + Int(separation)))
@@ -210,12 +217,13 @@ data Trial { speed: Int, payload: Int } where 1 <= speed <= 3000 and 0 <= payloa
 
 test "a machine that brakes steadily stops in time, at speeds that nobody measured" (
   trials: List<Trial>,
+  tolerance: u8,
   separation: u16,
 ) {
   measurements = trials.map(
     trial => run(trial.speed, real_stop(trial.speed, 150 * trial.payload), 150 * trial.payload)
   )
-  envelope = Envelope.new(measurements, tolerance: 0) catch _ { return }
+  envelope = Envelope.new(measurements, tolerance) catch _ { return }
   :granted(cap) = ask(envelope, separation) else return
   for each in measurements {
     // In exact arithmetic, with both sides multiplied by 2000 times the deceleration.
