@@ -41,10 +41,13 @@ demo/main.stet has the drive behind a port. Build it with `stet build demo/main.
 
 Values are whole millimetres, millimetres per second and milliseconds. Round stopping distances, reaction times and margins up, and measured speeds and separations down. A separation is any Int. The others go from 0 to 1,000,000,000, so check a number from outside with `speedcap.Millimetres.of(n)`, or the same on `MillimetresPerSecond` or `Milliseconds`. A payload is a label in any unit: give all runs with one load the same number.
 
-**Give all repeats of a run the same speed,** the lowest that any of them reached. Otherwise a short stop at 999 mm/s hides a long one at 1,000, and a cap of 999 leaves room for only the short one.
+## Choosing a tolerance
+Repeats of a run never reach quite the same speed, and the rows can't say which runs are repeats. So **set the tolerance to the widest spread of speeds among one run's repeats.** If they reached 985, 992 and 1,003 mm/s, that's 18. A stop then also counts at each speed where its payload was measured, up to that much slower. There's no default, and at 0 only equal speeds are repeats. If in doubt, go higher, since that never raises a cap.
+
+**Runs further apart than the tolerance can still hide each other.** Take 400 mm from 980 mm/s and 600 mm from 1,000. At a tolerance of 20, a cap of 980 has to leave room for 600 mm, but at 19 only for 400.
 
 ## The envelope
-Each payload gets its own curve, of straight lines from standing still through its longest stop so far at each measured speed. The envelope is the highest of those curves, rounded up. So a cap holds whichever measured payload is on board. For a known load, make an envelope from just its rows.
+Each payload gets its own curve, of straight lines from standing still through a point at each speed where it was measured. That point is its longest stop from that speed plus the tolerance, or from any lower speed. The tolerance doesn't chain from run to run, reach another payload's runs or move the end of the table. The envelope is the highest of those curves, rounded up. So a cap holds whichever measured payload is on board. For a known load, make an envelope from just its rows.
 
 With 100 rows a check takes about 5 µs. With 10,000 it takes about 1 ms, and loading about 0.3 s. Loading is quadratic, so 100,000 rows take about 20 s.
 
@@ -61,13 +64,14 @@ fn drive_accepts(own: Envelope, cap: SpeedCap) -> Bool {
 ```
 
 ## What's proved
-For every table and all conditions (proved.stet, order.stet, and the claims beside the code):
+For every table, every tolerance and all conditions (proved.stet, order.stet, and the claims beside the code):
 - The envelope is exactly the one described above: the first whole millimetre on or above every payload's curve. It exists for just the speeds that every payload's measurements reach, and no cap is faster.
 - Over those speeds, it never decreases, and is never below a stop that was measured at that speed or a lower one. Nor is it below the exact line between one payload's neighbouring speeds, or from standing still to its slowest.
+- From a speed where a payload was measured, it's never below a stop that this payload made from up to the tolerance faster, and a cap of that speed or more leaves room for that stop.
 - At a granted cap, and at every speed below it, the reaction distance plus the envelope's stopping distance never exceeds the separation minus the margin.
 - The cap is the fastest speed that passes, and there's a refusal only if no speed above 0 does. A refusal's needed separation is exact.
 - A larger separation never yields a lower cap, or a refusal in place of a cap.
-- No payload gets a higher cap than a table of just its own rows would give it.
+- No payload gets a higher cap than a table of just its own rows would give it, at the same tolerance.
 - A cap or a refusal names the row of the table that NOTES.md says it should, including on a tie.
 - A table is rejected just for the two reasons above. The error says which, and `:never_moved` names a payload that was only measured at 0 mm/s.
 - Reordering the rows, or giving one twice, changes no envelope, cap, refusal, named row or error.

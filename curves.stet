@@ -4,42 +4,45 @@
 import ./measurement { Measurement }
 
 // Whether a distance is on or above every payload's curve at some speed. A curve is made of
-// straight lines, from standing still through the longest stop so far at each measured speed.
-pub spec fn clears_curves(distance: Int, rows: [Measurement], speed: Int) -> Bool {
-  distance >= 0 and every run in rows { clears_curve_to(run, distance, rows, speed) }
+// straight lines, from standing still through a point at each measured speed. That point is the
+// longest stop from that speed plus the tolerance, or from any lower speed.
+pub spec fn clears_curves(distance: Int, rows: [Measurement], tolerance: Int, speed: Int) -> Bool {
+  distance >= 0 and every run in rows { clears_curve_to(run, distance, rows, tolerance, speed) }
 }
 
-// The same for the stretch of a curve that leads up to a run, and for that run's own stop.
+// The same for the stretch of a curve that leads up to a run's speed, and for its point there.
 pub spec fn clears_curve_to(
   run: Measurement,
   distance: Int,
   rows: [Measurement],
+  tolerance: Int,
   speed: Int,
 ) -> Bool {
-  if speed >= run.speed { return distance >= run.distance }
+  high = longest_stop(rows, run.payload, run.speed + tolerance)
+  if speed >= run.speed { return distance >= high }
 
   from = speed_before(rows, run.payload, run.speed)
-  low = longest_stop(rows, run.payload, from)
-  high = longest_stop(rows, run.payload, run.speed)
+  low = stop_before(rows, tolerance, run.payload, run.speed)
   speed <= from
     or distance * (run.speed - from) >= low * (run.speed - speed) + high * (speed - from)
 }
 
 // Whether a run is the one to name for a blocked speed.
-pub spec fn is_blocking(run: Measurement, rows: [Measurement], speed: Int) -> Bool {
-  rows.has(run) and every other in rows { not is_named_before(other, run, rows, speed) }
+pub spec fn is_blocking(run: Measurement, rows: [Measurement], tolerance: Int, speed: Int) -> Bool {
+  rows.has(run) and every other in rows { not is_named_before(other, run, rows, tolerance, speed) }
 }
 
-// The higher line is named, before rounding. A tie goes to the slower run, and then the larger
-// payload.
+// The higher line is named, before rounding. A tie goes to the run that was recorded as slower, and
+// then the larger payload.
 pub spec fn is_named_before(
   run: Measurement,
   other: Measurement,
   rows: [Measurement],
+  tolerance: Int,
   speed: Int,
 ) -> Bool {
-  ours = line_height(run, rows, speed)
-  theirs = line_height(other, rows, speed)
+  ours = line_height(run, rows, tolerance, speed)
+  theirs = line_height(other, rows, tolerance, speed)
   lead = ours.numerator * theirs.denominator - theirs.numerator * ours.denominator
   wins_tie = run.speed < other.speed or (run.speed == other.speed and run.payload > other.payload)
   lead > 0 or (lead == 0 and wins_tie)
@@ -48,18 +51,51 @@ pub spec fn is_named_before(
 // An exact number of millimetres.
 pub spec data Height { numerator: Int, denominator: Int }
 
-// A run's line is 0 up to its payload's next slower speed, and level from its own speed on. In
-// between it rises from the longest slower stop, or is level if that's longer than its own.
-pub spec fn line_height(run: Measurement, rows: [Measurement], speed: Int) -> Height {
-  from = speed_before(rows, run.payload, run.speed)
-  if speed >= run.speed { return Height { numerator: run.distance, denominator: 1 } }
+// A run's line is level from the speed that it counts from, and 0 up to its payload's next slower
+// one. In between it rises from the curve's point there, or is level if that's above its own stop.
+pub spec fn line_height(
+  run: Measurement,
+  rows: [Measurement],
+  tolerance: Int,
+  speed: Int,
+) -> Height {
+  to = counts_from(run, rows, tolerance)
+  from = speed_before(rows, run.payload, to)
+  if speed >= to { return Height { numerator: run.distance, denominator: 1 } }
   if speed <= from { return Height { numerator: 0, denominator: 1 } }
 
-  low = min(longest_stop(rows, run.payload, run.speed - 1), run.distance)
-  Height {
-    numerator: low * (run.speed - speed) + run.distance * (speed - from),
-    denominator: run.speed - from,
+  low = min(stop_before(rows, tolerance, run.payload, to), run.distance)
+  Height { numerator: low * (to - speed) + run.distance * (speed - from), denominator: to - from }
+}
+
+// The slowest speed that was measured with a run's payload, and is no more than the tolerance below
+// its own.
+pub spec fn counts_from(run: Measurement, rows: [Measurement], tolerance: Int) -> Int {
+  claim 0 <= result <= run.speed
+  claim every other in rows {
+    if other.payload == run.payload and other.speed >= run.speed - tolerance {
+      result <= other.speed
+    }
   }
+
+  claim result == run.speed or any other in rows {
+    other.payload == run.payload and other.speed >= run.speed - tolerance and other.speed == result
+  }
+
+  other = rows.last() else return run.speed
+  earlier = counts_from(run, rows[..rows.size - 1], tolerance)
+  if other.payload == run.payload and other.speed >= run.speed - tolerance {
+    min(earlier, other.speed)
+  } else {
+    earlier
+  }
+}
+
+// A curve's point at the next slower speed that was measured with its payload. If there's none, the
+// curve starts from standing still, at 0.
+pub spec fn stop_before(rows: [Measurement], tolerance: Int, payload: Int, speed: Int) -> Int {
+  if every run in rows { run.payload != payload or run.speed >= speed } { return 0 }
+  longest_stop(rows, payload, speed_before(rows, payload, speed) + tolerance)
 }
 
 // The next slower speed that was measured with a payload, or 0.
@@ -100,12 +136,14 @@ pub proof fn same_runs_same_curve(
   distance: Int,
   a: [Measurement],
   b: [Measurement],
+  tolerance: Int,
   speed: Int,
 ) {
   require every other in a { other.payload != run.payload or b.has(other) }
   require every other in b { other.payload != run.payload or a.has(other) }
 
-  claim clears_curve_to(run, distance, a, speed) == clears_curve_to(run, distance, b, speed)
+  claim clears_curve_to(run, distance, a, tolerance, speed)
+    == clears_curve_to(run, distance, b, tolerance, speed)
 
   from = speed_before(a, run.payload, run.speed)
   prove from == speed_before(b, run.payload, run.speed)

@@ -18,10 +18,11 @@ pub type Envelope {
   claim @last.speed > 0 and is_last(@last, @measurements)
   claim @ramps.size == @measurements.size
   claim every row, ramp in @ramps {
-    ramp.run == @measurements[row] and ramp.follows(@measurements)
+    ramp.run == @measurements[row] and ramp.follows(@measurements, @tolerance)
   }
 
 // The rows may be in any order, and may repeat a speed. It takes time quadratic in their number.
+// The tolerance should be the widest spread of speeds among one run's repeats.
 pub fn Envelope.new(measurements: [Measurement], tolerance: MillimetresPerSecond) -> Envelope
     fails TableError {
   claim if succeeds {
@@ -37,7 +38,7 @@ pub fn Envelope.new(measurements: [Measurement], tolerance: MillimetresPerSecond
 
   last = find_last(measurements) else fail :empty
   if last.speed == 0 { fail :never_moved(last.payload) }
-  ramps = measurements.map(run => Ramp.up_to(run, measurements))
+  ramps = measurements.map(run => Ramp.up_to(run, measurements, tolerance))
   Envelope { measurements: copy measurements, tolerance, ramps, last }
 }
 
@@ -110,14 +111,25 @@ internal fn Envelope.highest_at(self, speed: MillimetresPerSecond) -> Ramp {
 }
 
 pub proof fn highest_is_blocking(envelope: Envelope, speed: MillimetresPerSecond) {
-  claim is_blocking(envelope.highest_at(speed).run, envelope.measurements, speed)
+  claim is_blocking(
+    envelope.highest_at(speed).run,
+    envelope.measurements,
+    envelope.tolerance,
+    speed,
+  )
 
   // No ramp outranks the highest, and ramps rank as their rows do.
   highest = envelope.highest_at(speed)
   prove every row, run in envelope.measurements {
-    not is_named_before(run, highest.run, envelope.measurements, speed)
+    not is_named_before(run, highest.run, envelope.measurements, envelope.tolerance, speed)
   } by {
-    outranks_follows_rows(envelope.ramps[row], highest, envelope.measurements, speed)
+    outranks_follows_rows(
+      envelope.ramps[row],
+      highest,
+      envelope.measurements,
+      envelope.tolerance,
+      speed,
+    )
   }
 }
 

@@ -86,6 +86,13 @@ test "a tolerance doesn't reach another payload's runs" {
   expect envelope.stopping_distance(990) == 515
 }
 
+test "a tolerance only reaches down to 0 mm/s if that was measured" {
+  moving = [run(10, 50), run(100, 200)]
+  expect Envelope.new(moving, tolerance: 20).stopping_distance(0) == 0
+  expect Envelope.new(moving, tolerance: 20).stopping_distance(1) == 5
+  expect Envelope.new(moving + [run(0, 0)], tolerance: 20).stopping_distance(0) == 50
+}
+
 test "the envelope matches a plain model at every speed" (
   runs: List<SmallRun>,
   tolerance: SmallTolerance,

@@ -4,8 +4,8 @@
 must be proved
 
 import ./curves {
-  clears_curve_to, is_blocking, is_named_before, line_height, longest_stop, same_runs_same_curve,
-  speed_before,
+  clears_curve_to, counts_from, is_blocking, is_named_before, line_height, same_runs_same_curve,
+  speed_before, stop_before,
 }
 import ./envelope { highest_is_blocking, is_last }
 import ./proved { is_the_highest_curve }
@@ -25,7 +25,7 @@ pub proof fn same_rejection(a: [Measurement], b: [Measurement], tolerance: Milli
 }
 
 pub proof fn same_envelope(a: Envelope, b: Envelope, speed: MillimetresPerSecond) {
-  require same_rows(a.measurements, b.measurements)
+  require same_rows(a.measurements, b.measurements), a.tolerance == b.tolerance
 
   claim a.last == b.last
   claim a.stopping_distance(speed) == b.stopping_distance(speed)
@@ -38,7 +38,7 @@ pub proof fn same_envelope(a: Envelope, b: Envelope, speed: MillimetresPerSecond
 }
 
 pub proof fn same_answer(a: Envelope, b: Envelope, conditions: Conditions) {
-  require same_rows(a.measurements, b.measurements)
+  require same_rows(a.measurements, b.measurements), a.tolerance == b.tolerance
 
   claim match fastest_allowed(a, conditions) {
     :granted(cap) => fastest_allowed(b, conditions) is :granted(other)
@@ -63,6 +63,7 @@ pub proof fn same_answer(a: Envelope, b: Envelope, conditions: Conditions) {
       b.highest_at(speed + 1).run,
       a.measurements,
       b.measurements,
+      a.tolerance,
       speed + 1,
     )
   }
@@ -75,7 +76,7 @@ proof fn same_last(ours: Measurement, theirs: Measurement, a: [Measurement], b: 
 }
 
 proof fn is_never_higher(a: Envelope, b: Envelope, speed: MillimetresPerSecond) {
-  require same_rows(a.measurements, b.measurements)
+  require same_rows(a.measurements, b.measurements), a.tolerance == b.tolerance
 
   claim if a.stopping_distance(speed) is some(ours) and b.stopping_distance(speed) is some(theirs) {
     ours <= theirs
@@ -83,8 +84,10 @@ proof fn is_never_higher(a: Envelope, b: Envelope, speed: MillimetresPerSecond) 
 
   if a.stopping_distance(speed) is some(ours) and b.stopping_distance(speed) is some(theirs) {
     is_the_highest_curve(a, speed)
-    prove every run in a.measurements { clears_curve_to(run, theirs, a.measurements, speed) } by {
-      same_runs_same_curve(run, theirs, a.measurements, b.measurements, speed)
+    prove every run in a.measurements {
+      clears_curve_to(run, theirs, a.measurements, a.tolerance, speed)
+    } by {
+      same_runs_same_curve(run, theirs, a.measurements, b.measurements, a.tolerance, speed)
     }
   }
 }
@@ -95,55 +98,75 @@ proof fn same_blocking_row(
   theirs: Measurement,
   a: [Measurement],
   b: [Measurement],
+  tolerance: MillimetresPerSecond,
   speed: Int,
 ) {
-  require same_rows(a, b), speed > 0, is_blocking(ours, a, speed), is_blocking(theirs, b, speed)
+  require same_rows(a, b),
+    speed > 0,
+    is_blocking(ours, a, tolerance, speed),
+    is_blocking(theirs, b, tolerance, speed)
 
   claim ours == theirs
 
-  same_line(ours, a, b, speed)
-  same_line(theirs, a, b, speed)
-  prove not is_named_before(ours, theirs, b, speed) and not is_named_before(theirs, ours, a, speed)
+  same_line(ours, a, b, tolerance, speed)
+  same_line(theirs, a, b, tolerance, speed)
+  prove not is_named_before(ours, theirs, b, tolerance, speed)
+    and not is_named_before(theirs, ours, a, tolerance, speed)
 
   // Neither is named before the other, so they're repeats, and only their distances could differ.
   prove ours.speed == theirs.speed and ours.payload == theirs.payload
-  has_started(ours, a, speed)
-  longer_repeat_is_named(ours, theirs, a, speed)
-  longer_repeat_is_named(theirs, ours, a, speed)
+  has_started(ours, a, tolerance, speed)
+  longer_repeat_is_named(ours, theirs, a, tolerance, speed)
+  longer_repeat_is_named(theirs, ours, a, tolerance, speed)
 }
 
-proof fn same_line(run: Measurement, a: [Measurement], b: [Measurement], speed: Int) {
+proof fn same_line(
+  run: Measurement,
+  a: [Measurement],
+  b: [Measurement],
+  tolerance: MillimetresPerSecond,
+  speed: Int,
+) {
   require same_rows(a, b)
 
-  claim line_height(run, a, speed) == line_height(run, b, speed)
+  claim line_height(run, a, tolerance, speed) == line_height(run, b, tolerance, speed)
 }
 
 // A run whose line is yet to start is never named, since its payload's slower run would be.
-proof fn has_started(run: Measurement, rows: [Measurement], speed: Int) {
-  require speed > 0, is_blocking(run, rows, speed)
+proof fn has_started(
+  run: Measurement,
+  rows: [Measurement],
+  tolerance: MillimetresPerSecond,
+  speed: Int,
+) {
+  require speed > 0, is_blocking(run, rows, tolerance, speed)
 
-  claim speed_before(rows, run.payload, run.speed) < speed
+  claim speed_before(rows, run.payload, counts_from(run, rows, tolerance)) < speed
 }
 
 proof fn longer_repeat_is_named(
   long: Measurement,
   short: Measurement,
   rows: [Measurement],
+  tolerance: MillimetresPerSecond,
   speed: Int,
 ) {
   require long.speed == short.speed, long.payload == short.payload
-  require speed_before(rows, long.payload, long.speed) < speed
+  require speed_before(rows, long.payload, counts_from(long, rows, tolerance)) < speed
 
-  claim if long.distance > short.distance { is_named_before(long, short, rows, speed) }
+  claim if long.distance > short.distance { is_named_before(long, short, rows, tolerance, speed) }
 
-  from = speed_before(rows, long.payload, long.speed)
-  slower = longest_stop(rows, long.payload, long.speed - 1)
+  to = counts_from(long, rows, tolerance)
+  prove to == counts_from(short, rows, tolerance)
+  from = speed_before(rows, long.payload, to)
+  slower = stop_before(rows, tolerance, long.payload, to)
   if long.distance > short.distance {
-    if speed < long.speed {
-      mul_monotonic(min(slower, short.distance), min(slower, long.distance), long.speed - speed)
+    if speed < to {
+      mul_monotonic(min(slower, short.distance), min(slower, long.distance), to - speed)
       mul_monotonic(short.distance + 1, long.distance, speed - from)
     }
 
-    prove line_height(long, rows, speed).numerator > line_height(short, rows, speed).numerator
+    prove line_height(long, rows, tolerance, speed).numerator
+      > line_height(short, rows, tolerance, speed).numerator
   }
 }

@@ -5,6 +5,7 @@ must be proved
 
 import ./curves {
   clears_curve_to, clears_curves, is_blocking, longest_stop, same_runs_same_curve, speed_before,
+  stop_before,
 }
 import ./envelope { highest_is_blocking, is_last, reaches }
 import ./ramp { Ramp, above_ramp_covers_line }
@@ -15,40 +16,40 @@ import ./speedcap {
 // The envelope is the first whole millimetre that's on or above every payload's curve.
 pub proof fn is_the_highest_curve(envelope: Envelope, speed: MillimetresPerSecond) {
   claim if envelope.stopping_distance(speed) is some(distance) {
-    clears_curves(distance, envelope.measurements, speed)
-      and not clears_curves(distance - 1, envelope.measurements, speed)
+    clears_curves(distance, envelope.measurements, envelope.tolerance, speed)
+      and not clears_curves(distance - 1, envelope.measurements, envelope.tolerance, speed)
   }
 
   if envelope.stopping_distance(speed) is some(distance) {
     prove every run in envelope.measurements {
-      clears_curve_to(run, distance, envelope.measurements, speed)
+      clears_curve_to(run, distance, envelope.measurements, envelope.tolerance, speed)
     } by {
       clears_one_stretch(envelope, run, speed)
     }
 
     ramp = envelope.highest_at(speed)
-    ramp_is_needed(ramp, envelope.measurements, speed)
+    ramp_is_needed(ramp, envelope.measurements, envelope.tolerance, speed)
   }
 }
 
-// Where a curve rises, it's the ramp up to that speed's longest stop. Where it's level, it's at a
-// slower run's distance.
+// Where a curve rises, it's the ramp up to the longest stop that counts there. Where it's level,
+// it's at a slower run's distance.
 proof fn clears_one_stretch(envelope: Envelope, run: Measurement, speed: MillimetresPerSecond) {
   require envelope.measurements.has(run)
 
   claim if envelope.stopping_distance(speed) is some(distance) {
-    clears_curve_to(run, distance, envelope.measurements, speed)
+    clears_curve_to(run, distance, envelope.measurements, envelope.tolerance, speed)
   }
 
   rows = envelope.measurements
   from = speed_before(rows, run.payload, run.speed)
-  low = longest_stop(rows, run.payload, from)
-  high = longest_stop(rows, run.payload, run.speed)
+  low = stop_before(rows, envelope.tolerance, run.payload, run.speed)
+  high = longest_stop(rows, run.payload, run.speed + envelope.tolerance)
   if envelope.stopping_distance(speed) is some(distance) and from < speed < run.speed {
     if low < high {
       found = rows.find_where(
         other => other.payload == run.payload
-          and other.speed == run.speed
+          and other.speed <= run.speed + envelope.tolerance
           and other.distance == high
       )
       if found is some(row) {
@@ -62,11 +63,29 @@ proof fn clears_one_stretch(envelope: Envelope, run: Measurement, speed: Millime
 }
 
 // A ramp is never above its payload's curve, so a millimetre less doesn't clear that.
-proof fn ramp_is_needed(ramp: Ramp, rows: [Measurement], speed: MillimetresPerSecond) {
-  require rows.has(ramp.run), ramp.follows(rows)
+proof fn ramp_is_needed(
+  ramp: Ramp,
+  rows: [Measurement],
+  tolerance: MillimetresPerSecond,
+  speed: MillimetresPerSecond,
+) {
+  require rows.has(ramp.run), ramp.follows(rows, tolerance)
 
-  claim ramp.distance_at(speed) == 0
-    or not clears_curve_to(ramp.run, ramp.distance_at(speed) - 1, rows, speed)
+  claim not clears_curves(ramp.distance_at(speed) - 1, rows, tolerance, speed)
+
+  // It's under the stretch that leads up to the speed where it ends.
+  found = rows.first_where(run => run.payload == ramp.run.payload and run.speed == ramp.end_speed)
+  if found is some(run) and ramp.distance_at(speed) > 0 {
+    low = stop_before(rows, tolerance, run.payload, run.speed)
+    high = longest_stop(rows, run.payload, run.speed + tolerance)
+    prove ramp.run.distance <= high
+    if speed < run.speed {
+      mul_monotonic(ramp.start_distance, low, run.speed - speed)
+      mul_monotonic(ramp.run.distance, high, speed - ramp.start_speed)
+    }
+
+    prove not clears_curve_to(run, ramp.distance_at(speed) - 1, rows, tolerance, speed)
+  }
 }
 
 // The envelope is never below a measured point, at its speed or any higher one.
@@ -110,17 +129,14 @@ pub proof fn covers_every_line(
       >= from.distance * (to.speed - speed) + to.distance * (speed - from.speed)
   }
 
-  // The line is under the ramp up to `to` if it rises, and under the level of `from` if it falls.
-  if envelope.stopping_distance(speed) is some(distance)
-      and envelope.measurements.find(to) is some(row) {
-    if from.distance <= to.distance {
-      ramp = envelope.ramps[row]
-      prove ramp.start_speed == from.speed and ramp.start_distance >= from.distance
-      above_ramp_covers_line(ramp, distance, speed)
-    } else {
-      covers_every_run(envelope, from, speed)
-    }
-  }
+  // The payload's curve has a stretch between the same speeds, and neither end of that is lower.
+  clears_one_stretch(envelope, to, speed)
+  rows = envelope.measurements
+  prove speed_before(rows, to.payload, to.speed) == from.speed
+  low = stop_before(rows, envelope.tolerance, to.payload, to.speed)
+  high = longest_stop(rows, to.payload, to.speed + envelope.tolerance)
+  mul_monotonic(from.distance, low, to.speed - speed)
+  mul_monotonic(to.distance, high, speed - from.speed)
 }
 
 // The same goes for the line from standing still to a payload's slowest run.
@@ -166,7 +182,12 @@ pub proof fn allows_what_the_rows_support(
 
   claim (speed <= fastest_allowed(envelope, conditions).allowed_speed())
     == (reaches(envelope.measurements, speed)
-      and clears_curves(room_to_stop(conditions, speed), envelope.measurements, speed))
+      and clears_curves(
+        room_to_stop(conditions, speed),
+        envelope.measurements,
+        envelope.tolerance,
+        speed,
+      ))
 
   stops_in_time(envelope, conditions, speed)
   is_the_highest_curve(envelope, speed)
@@ -244,6 +265,7 @@ pub proof fn other_payloads_never_raise_a_cap(
   payload: Int,
   conditions: Conditions,
 ) {
+  require alone.tolerance == mixed.tolerance
   require every run in alone.measurements { run.payload == payload and mixed.measurements.has(run) }
   require every run in mixed.measurements { run.payload != payload or alone.measurements.has(run) }
 
@@ -256,13 +278,20 @@ pub proof fn other_payloads_never_raise_a_cap(
     allows_what_the_rows_support(mixed, conditions, speed)
     allows_what_the_rows_support(alone, conditions, speed)
     prove every run in alone.measurements {
-      clears_curve_to(run, room_to_stop(conditions, speed), alone.measurements, speed)
+      clears_curve_to(
+        run,
+        room_to_stop(conditions, speed),
+        alone.measurements,
+        alone.tolerance,
+        speed,
+      )
     } by {
       same_runs_same_curve(
         run,
         room_to_stop(conditions, speed),
         mixed.measurements,
         alone.measurements,
+        alone.tolerance,
         speed,
       )
     }
@@ -286,9 +315,10 @@ pub proof fn a_cap_names_its_limit(envelope: Envelope, conditions: Conditions) {
 pub proof fn the_blocking_row_is_named(envelope: Envelope, conditions: Conditions) {
   claim match fastest_allowed(envelope, conditions) {
     :granted(cap) => if cap.limit() is :too_close(run) {
-      is_blocking(run, envelope.measurements, cap.speed() + 1)
+      is_blocking(run, envelope.measurements, envelope.tolerance, cap.speed() + 1)
     }
-    :refused(refusal) => is_blocking(refusal.blocked_by, envelope.measurements, 1)
+    :refused(refusal) =>
+      is_blocking(refusal.blocked_by, envelope.measurements, envelope.tolerance, 1)
   }
 
   speed = fastest_allowed(envelope, conditions).allowed_speed()

@@ -1,38 +1,66 @@
 // What one measurement says about the stopping distance at other speeds.
 
-import ./curves { is_named_before, line_height, longest_stop, speed_before }
+import ./curves { counts_from, is_named_before, longest_stop, speed_before, stop_before }
 import ./measurement { Measurement, Millimetres, MillimetresPerSecond }
 
-// A straight line up to a measurement, from the next slower speed that was measured with the same
-// payload. After the measurement it stays level, since going faster never shortens a stop.
-pub data Ramp { start_speed: MillimetresPerSecond, start_distance: Millimetres, run: Measurement }
-  where start_speed <= run.speed and start_distance <= run.distance
+// A straight line up to a run's distance, between two neighbouring speeds that were measured with
+// its payload. It ends at the slowest that's no more than the tolerance below the run's own. After
+// that it stays level, since going faster never shortens a stop.
+pub data Ramp {
+  start_speed: MillimetresPerSecond,
+  start_distance: Millimetres,
+  end_speed: MillimetresPerSecond,
+  run: Measurement,
+} where start_speed <= end_speed <= run.speed and start_distance <= run.distance
 
-// Starts from standing still if nothing slower was measured with this payload.
-pub fn Ramp.up_to(run: Measurement, measurements: [Measurement]) -> Ramp {
-  claim result.run == run and result.follows(measurements)
+pub fn Ramp.up_to(
+  run: Measurement,
+  measurements: [Measurement],
+  tolerance: MillimetresPerSecond,
+) -> Ramp {
+  claim result.run == run and result.follows(measurements, tolerance)
 
-  var start_speed: MillimetresPerSecond = 0, longest: Millimetres = 0
-  for other in measurements {
-    if other.payload == run.payload and other.speed < run.speed {
-      start_speed = max(start_speed, other.speed)
+  var slower: MillimetresPerSecond? = none, end_speed = run.speed
+  for row, other in measurements {
+    invariant end_speed == counts_from(run, measurements[..row], tolerance)
+    invariant (slower else 0)
+      == speed_before(measurements[..row], run.payload, run.speed - tolerance)
+    invariant (slower is none) == every earlier in measurements[..row] {
+      earlier.payload != run.payload or earlier.speed >= run.speed - tolerance
+    }
+
+    if other.payload != run.payload { continue }
+    if run.speed <= other.speed + tolerance {
+      end_speed = min(end_speed, other.speed)
+    } else {
+      slower = max(slower else 0, other.speed)
+    }
+  }
+
+  // Standing still isn't a measured speed, so the tolerance brings no stop down to it.
+  start_speed = slower else return Ramp { start_speed: 0, start_distance: 0, end_speed, run }
+
+  var longest: Millimetres = 0
+  for row, other in measurements {
+    invariant longest == longest_stop(measurements[..row], run.payload, start_speed + tolerance)
+
+    if other.payload == run.payload and other.speed <= start_speed + tolerance {
       longest = max(longest, other.distance)
     }
   }
 
   // If a slower run took longer to stop, its own ramp is the higher one, and this one is level.
-  Ramp { start_speed, start_distance: min(longest, run.distance), run }
+  Ramp { start_speed, start_distance: min(longest, run.distance), end_speed, run }
 }
 
 // Returns 0 up to the start, which is left to the slower measurements' ramps.
 pub fn Ramp.distance_at(self, speed: MillimetresPerSecond) -> Millimetres {
   claim result <= @run.distance
-  claim if speed >= @run.speed { result == @run.distance }
+  claim if speed >= @end_speed { result == @run.distance }
 
   // In between, it's the first whole millimetre that isn't below the line.
-  claim if @start_speed < speed < @run.speed {
-    covers_line(result, speed, @start_speed, @start_distance, @run)
-      and not covers_line(result - 1, speed, @start_speed, @start_distance, @run)
+  claim if @start_speed < speed < @end_speed {
+    covers_line(result, speed, self) and not covers_line(result - 1, speed, self)
   }
 
   exact = @exact_at(speed)
@@ -53,11 +81,11 @@ pub fn Ramp.outranks(self, other: Ramp, speed: MillimetresPerSecond) -> Bool {
 data Fraction { numerator: Int, denominator: Int } where numerator >= 0 and denominator > 0
 
 fn Ramp.exact_at(self, speed: MillimetresPerSecond) -> Fraction {
-  if speed >= @run.speed { return Fraction { numerator: @run.distance, denominator: 1 } }
+  if speed >= @end_speed { return Fraction { numerator: @run.distance, denominator: 1 } }
   if speed <= @start_speed { return Fraction { numerator: 0, denominator: 1 } }
   Fraction {
-    numerator: @start_distance * (@run.speed - speed) + @run.distance * (speed - @start_speed),
-    denominator: @run.speed - @start_speed,
+    numerator: @start_distance * (@end_speed - speed) + @run.distance * (speed - @start_speed),
+    denominator: @end_speed - @start_speed,
   }
 }
 
@@ -90,35 +118,32 @@ pub proof fn outranks_follows_rows(
   a: Ramp,
   b: Ramp,
   rows: [Measurement],
+  tolerance: Int,
   speed: MillimetresPerSecond,
 ) {
-  require a.follows(rows), b.follows(rows)
+  require a.follows(rows, tolerance), b.follows(rows, tolerance)
 
-  claim a.outranks(b, speed) == is_named_before(a.run, b.run, rows, speed)
+  claim a.outranks(b, speed) == is_named_before(a.run, b.run, rows, tolerance, speed)
 }
 
 pub proof fn above_ramp_covers_line(ramp: Ramp, distance: Int, speed: MillimetresPerSecond) {
-  require ramp.start_speed < speed < ramp.run.speed, distance >= ramp.distance_at(speed)
+  require ramp.start_speed < speed < ramp.end_speed, distance >= ramp.distance_at(speed)
 
-  claim covers_line(distance, speed, ramp.start_speed, ramp.start_distance, ramp.run)
+  claim covers_line(distance, speed, ramp)
 }
 
-// Whether a distance at some speed is on or above the exact line from a start to a measurement.
-pub spec fn covers_line(
-  distance: Int,
-  speed: Int,
-  start_speed: Int,
-  start_distance: Int,
-  end: Measurement,
-) -> Bool {
-  distance * (end.speed - start_speed)
-    >= start_distance * (end.speed - speed) + end.distance * (speed - start_speed)
+// Whether a distance at some speed is on or above the exact line between a ramp's ends.
+pub spec fn covers_line(distance: Int, speed: Int, ramp: Ramp) -> Bool {
+  distance * (ramp.end_speed - ramp.start_speed)
+    >= ramp.start_distance * (ramp.end_speed - speed)
+      + ramp.run.distance * (speed - ramp.start_speed)
 }
 
-// Whether the ramp starts at the next slower speed that was measured with its payload, and at the
-// longest of the slower runs, as far as its own distance allows.
-pub spec fn Ramp.follows(self, measurements: [Measurement]) -> Bool {
-  @start_speed == speed_before(measurements, @run.payload, @run.speed)
+// Whether the ramp ends where its run starts to count in full, and starts on its payload's curve
+// at the next slower speed, as far as its own distance allows.
+pub spec fn Ramp.follows(self, measurements: [Measurement], tolerance: Int) -> Bool {
+  @end_speed == counts_from(@run, measurements, tolerance)
+    and @start_speed == speed_before(measurements, @run.payload, @end_speed)
     and @start_distance
-      == min(longest_stop(measurements, @run.payload, @run.speed - 1), @run.distance)
+      == min(stop_before(measurements, tolerance, @run.payload, @end_speed), @run.distance)
 }

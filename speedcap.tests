@@ -114,6 +114,14 @@ test "a row that counts at a slower speed is named as it was recorded" {
   expect summary(ask(envelope, 302)) == (3, :too_close(run(510, 160)))
 }
 
+test "of two rows that a tolerance puts on the same line, the one recorded as slower is named" {
+  slower = run(505, 200)
+  rows = [run(500, 100), slower, run(500, 100, payload: 80), run(510, 200, payload: 80)]
+  envelope = Envelope.new(rows, tolerance: 10)
+  expect refusal_at(envelope, 300).blocked_by == slower
+  expect cap_at(envelope, 400).limit() == :too_close(slower)
+}
+
 test "README.md's example gets its cap" {
   heavy = [run(500, 160, payload: 150), run(1000, 520, payload: 150)]
   envelope = Envelope.new([run(500, 110), run(1000, 340)] + heavy, tolerance: 20)
@@ -134,7 +142,7 @@ test "a drive with its own envelope can catch a cap from a made-up table" {
 
 test "the largest values don't overflow" {
   most = 1_000_000_000
-  envelope = Envelope.new([run(most, most)], tolerance: 0)
+  envelope = Envelope.new([run(most, most)], tolerance: each(0, most))
   conditions = Conditions { separation: Int.max_value(), reaction_ms: most, margin: most }
   expect fastest_allowed(envelope, conditions) is :granted(cap) and cap.speed() == most
 }
