@@ -71,6 +71,7 @@ For every table, every tolerance and all conditions (proved.stet, order.stet, an
 - At a granted cap, and at every speed below it, the reaction distance plus the envelope's stopping distance never exceeds the separation minus the margin.
 - The cap is the fastest speed that passes, and there's a refusal only if no speed above 0 does. A refusal's needed separation is exact.
 - A larger separation never yields a lower cap, or a refusal in place of a cap.
+- A larger tolerance never yields a higher cap, or a cap in place of a refusal. It changes neither the row that ends the table nor an error.
 - No payload gets a higher cap than a table of just its own rows would give it, at the same tolerance.
 - A cap or a refusal names the row of the table that NOTES.md says it should, including on a tie.
 - A table is rejected just for the two reasons above. The error says which, and `:never_moved` names a payload that was only measured at 0 mm/s.

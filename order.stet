@@ -15,22 +15,35 @@ spec fn same_rows(a: [Measurement], b: [Measurement]) -> Bool {
   (every run in a { b.has(run) }) and every run in b { a.has(run) }
 }
 
-pub proof fn same_rejection(a: [Measurement], b: [Measurement], tolerance: MillimetresPerSecond) {
+// The tolerances may differ, here and in `same_end`.
+pub proof fn same_rejection(
+  a: [Measurement],
+  b: [Measurement],
+  a_tolerance: MillimetresPerSecond,
+  b_tolerance: MillimetresPerSecond,
+) {
   require same_rows(a, b)
 
-  claim if Envelope.new(a, tolerance) fails :empty { Envelope.new(b, tolerance) fails :empty }
-  claim if Envelope.new(a, tolerance) fails :never_moved(payload) {
-    Envelope.new(b, tolerance) fails :never_moved(payload)
+  claim if Envelope.new(a, a_tolerance) fails :empty { Envelope.new(b, b_tolerance) fails :empty }
+  claim if Envelope.new(a, a_tolerance) fails :never_moved(payload) {
+    Envelope.new(b, b_tolerance) fails :never_moved(payload)
   }
+}
+
+pub proof fn same_end(a: Envelope, b: Envelope) {
+  require same_rows(a.measurements, b.measurements)
+
+  claim a.last == b.last
+
+  same_last(a.last, b.last, a.measurements, b.measurements)
 }
 
 pub proof fn same_envelope(a: Envelope, b: Envelope, speed: MillimetresPerSecond) {
   require same_rows(a.measurements, b.measurements), a.tolerance == b.tolerance
 
-  claim a.last == b.last
   claim a.stopping_distance(speed) == b.stopping_distance(speed)
 
-  same_last(a.last, b.last, a.measurements, b.measurements)
+  same_end(a, b)
 
   // Neither is higher than the other.
   is_never_higher(a, b, speed)
@@ -49,6 +62,7 @@ pub proof fn same_answer(a: Envelope, b: Envelope, conditions: Conditions) {
 
   speed = fastest_allowed(a, conditions).allowed_speed()
   other_speed = fastest_allowed(b, conditions).allowed_speed()
+  same_end(a, b)
   same_envelope(a, b, speed)
   same_envelope(a, b, other_speed)
   prove speed == other_speed

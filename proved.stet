@@ -5,7 +5,7 @@ must be proved
 
 import ./curves {
   clears_curve_to, clears_curves, is_blocking, longest_stop, same_runs_same_curve, speed_before,
-  stop_before,
+  stop_before, tolerance_never_lowers_a_curve,
 }
 import ./envelope { highest_is_blocking, is_last, reaches }
 import ./ramp { Ramp, above_ramp_covers_line }
@@ -207,6 +207,30 @@ pub proof fn more_room_is_never_slower(envelope: Envelope, tight: Conditions, ro
 
   claim if fastest_allowed(envelope, tight) is :granted(low) {
     fastest_allowed(envelope, roomy) is :granted(high) and high.speed() >= low.speed()
+  }
+}
+
+// A larger tolerance never yields a higher cap, or a cap in place of a refusal.
+pub proof fn more_tolerance_is_never_faster(
+  narrow: Envelope,
+  wide: Envelope,
+  conditions: Conditions,
+) {
+  require narrow.measurements == wide.measurements, narrow.tolerance <= wide.tolerance
+
+  claim if fastest_allowed(wide, conditions) is :granted(low) {
+    fastest_allowed(narrow, conditions) is :granted(high) and high.speed() >= low.speed()
+  }
+
+  if fastest_allowed(wide, conditions) is :granted(cap) {
+    rows = wide.measurements
+    speed = cap.speed()
+    room = room_to_stop(conditions, speed)
+    allows_what_the_rows_support(wide, conditions, speed)
+    allows_what_the_rows_support(narrow, conditions, speed)
+    prove every run in rows { clears_curve_to(run, room, rows, narrow.tolerance, speed) } by {
+      tolerance_never_lowers_a_curve(run, room, rows, narrow.tolerance, wide.tolerance, speed)
+    }
   }
 }
 

@@ -207,6 +207,19 @@ test "the order of the rows changes no answer" (
     == summary(ask(backward, 300 + Int(separation)))
 }
 
+test "a larger tolerance never yields a higher cap" (
+  runs: List<SmallRun>,
+  tolerance: SmallTolerance,
+  extra: SmallTolerance,
+  separation: u8,
+) {
+  narrow = Envelope.new(table_of(runs), tolerance) catch _ { return }
+  wide = Envelope.new(table_of(runs), tolerance + extra)
+  expect wide.last == narrow.last
+  expect summary(ask(wide, 300 + Int(separation))).0
+    <= summary(ask(narrow, 300 + Int(separation))).0
+}
+
 // Caps are sealed, so they can't be compared themselves.
 fn summary(answer: Answer) -> (Int, Limit) {
   match answer {
