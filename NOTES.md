@@ -9,7 +9,7 @@ Each holds at every tolerance.
 2. The envelope is never below a measured point, and every interpolation rounds upward. It's no higher than the highest payload's curve, rounded up.
 3. The envelope never decreases as speed rises.
 4. A larger separation never yields a lower cap.
-5. Motion code can't build, raise or alter a cap, and every cap that it holds came from the check, on an envelope that `Envelope.new` built.
+5. Motion code can't build, raise or alter a cap, and every cap that it holds came from the check, on an envelope that `Envelope.new` built. No function in the package hands out a cap at a speed that didn't pass.
 6. A machine is never allowed a speed on the strength of another payload's measurements.
 7. The cap is the fastest speed that passes, and a machine is only told to stand still when none does.
 8. At any speed where a payload was measured, the envelope, if it reaches that speed, is never below a stop that this payload made from up to the tolerance faster.

@@ -69,6 +69,7 @@ For every table, every tolerance and all conditions (proved.stet, order.stet, an
 - Over those speeds, it never decreases, and is never below a stop that was measured at that speed or a lower one. Nor is it below the exact line between one payload's neighbouring speeds, or from standing still to its slowest.
 - From a speed where a payload was measured, it's never below a stop that this payload made from up to the tolerance faster, and a cap of that speed or more leaves room for that stop.
 - At a granted cap, and at every speed below it, the reaction distance plus the envelope's stopping distance never exceeds the separation minus the margin.
+- Every cap, whichever of the package's functions made or changed it, is above 0 and passes that check, for the conditions that it reports and an envelope that the function has to name. `fastest_allowed` names the one that you gave it.
 - The cap is the fastest speed that passes, and there's a refusal only if no speed above 0 does. A refusal's needed separation is exact.
 - A larger separation never yields a lower cap, or a refusal in place of a cap.
 - A larger tolerance never yields a higher cap, or a cap in place of a refusal. It changes neither the row that ends the table nor an error.
@@ -80,6 +81,8 @@ For every table, every tolerance and all conditions (proved.stet, order.stet, an
 
 The proofs stop at the rows and the conditions that you pass in. They say nothing of how a real machine stops, of whether a reading is fresh, or of what your drive does with a cap. They take the curves from curves.stet, which defines them from the rows and shares no code with the package.
 
-The compiler rejects motion code that builds, alters or decodes a cap, or takes one from a port. It can only get an envelope from `Envelope.new`, and can't alter that either. test/forgery.sh tries each. The proofs are about the caps that `fastest_allowed` returns. Nothing else in speedcap.stet makes one, but no proof or test would notice if that changed.
+The compiler rejects motion code that builds, alters or decodes a cap, or takes one from a port. It can only get an envelope from `Envelope.new`, and can't alter that either. test/forgery.sh tries each.
+
+Inside the package, only `fastest_allowed` makes a cap. A function that's added later and hands out a speed that doesn't pass fails the proofs, and test/unchecked_caps.sh tries several. A reviewer still has two things to look for. Like motion code, such a function could check a speed against a table or conditions that it made up. And a generic function is only proved for the types that the package gives it, or for Int if there are none.
 
 These are only tested: the wording of messages, that rows and readings can be passed from other languages, and that a machine which brakes steadily stops in time at speeds that nobody measured. The times above were measured by hand. The ranges of the numbers that you pass in are checked at run time, and no other rule above relies on such a check.

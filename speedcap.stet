@@ -64,7 +64,13 @@ sealed Checked to host
 type Grant { speed: MillimetresPerSecond, conditions: Conditions, limit: Limit }
 
 // A speed that passed the separation check. Only `fastest_allowed` makes one.
-pub type SpeedCap { grant: Checked<Grant> }
+pub type SpeedCap {
+  grant: Checked<Grant>,
+  // What it was checked against. Only proofs can read this, and it isn't stored.
+  envelope: ProofOnly<Envelope>,
+}
+  // Every function that makes or changes a cap has to prove this, including any that's added later.
+  claim @speed() > 0 and passes(@envelope, @conditions(), @speed())
 
 pub fn SpeedCap.speed(self) -> MillimetresPerSecond { reveal @grant.speed }
 
@@ -78,6 +84,8 @@ pub fn fastest_allowed(envelope: Envelope, conditions: Conditions) -> Answer {
   claim if result is :granted(cap) {
     cap.speed() > 0 and passes(envelope, conditions, cap.speed()) and cap.conditions() == conditions
   }
+
+  claim if result is :granted(cap) { identical(cap.envelope, envelope) }
 
   // Nothing faster passes, where a refusal counts as a speed of 0.
   claim every speed: MillimetresPerSecond {
@@ -100,7 +108,10 @@ pub fn fastest_allowed(envelope: Envelope, conditions: Conditions) -> Answer {
     :too_close(envelope.highest_at(speed + 1).run)
   }
 
-  :granted(SpeedCap { grant: Checked(Grant { speed, conditions, limit }) })
+  :granted(SpeedCap {
+    grant: Checked(Grant { speed, conditions, limit }),
+    envelope: proof_only(envelope),
+  })
 }
 
 // Finds the fastest speed that passes by halving, or returns 0 if no speed above 0 does.

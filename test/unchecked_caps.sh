@@ -47,3 +47,9 @@ caught SpeedCap.move_closer 'pub fn SpeedCap.move_closer(edit self) {
 caught SpeedCap.knob 'pub fn SpeedCap.knob(edit self) -> edit MillimetresPerSecond {
   reveal @grant.speed
 }'
+
+# From nothing, with a real envelope.
+caught flat_out 'pub fn flat_out(envelope: Envelope, conditions: Conditions) -> SpeedCap {
+  grant = Grant { speed: envelope.last.speed, conditions, limit: :end_of_table(envelope.last) }
+  SpeedCap { grant: Checked(grant), envelope: proof_only(envelope) }
+}'
