@@ -149,6 +149,7 @@ pub proof fn same_runs_same_curve(
   prove from == speed_before(b, run.payload, run.speed)
 }
 
+// A wider tolerance keeps each point at its speed, and only adds to the stops that count there.
 pub proof fn tolerance_never_lowers_a_curve(
   run: Measurement,
   distance: Int,
@@ -160,18 +161,4 @@ pub proof fn tolerance_never_lowers_a_curve(
   require narrow <= wide, clears_curve_to(run, distance, rows, wide, speed)
 
   claim clears_curve_to(run, distance, rows, narrow, speed)
-
-  from = speed_before(rows, run.payload, run.speed)
-  if from < speed < run.speed {
-    mul_monotonic(
-      stop_before(rows, narrow, run.payload, run.speed),
-      stop_before(rows, wide, run.payload, run.speed),
-      run.speed - speed,
-    )
-    mul_monotonic(
-      longest_stop(rows, run.payload, run.speed + narrow),
-      longest_stop(rows, run.payload, run.speed + wide),
-      speed - from,
-    )
-  }
 }

@@ -118,8 +118,9 @@ pub proof fn highest_is_blocking(envelope: Envelope, speed: MillimetresPerSecond
     speed,
   )
 
-  // No ramp outranks the highest, and ramps rank as their rows do.
   highest = envelope.highest_at(speed)
+
+  // No ramp outranks the highest, and ramps rank as their rows do.
   prove every row, run in envelope.measurements {
     not is_named_before(run, highest.run, envelope.measurements, envelope.tolerance, speed)
   } by {

@@ -63,6 +63,8 @@ pub proof fn same_answer(a: Envelope, b: Envelope, conditions: Conditions) {
   speed = fastest_allowed(a, conditions).allowed_speed()
   other_speed = fastest_allowed(b, conditions).allowed_speed()
   same_end(a, b)
+
+  // Each table's cap passes on the other's envelope.
   same_envelope(a, b, speed)
   same_envelope(a, b, other_speed)
   prove speed == other_speed
@@ -171,7 +173,6 @@ proof fn longer_repeat_is_named(
   claim if long.distance > short.distance { is_named_before(long, short, rows, tolerance, speed) }
 
   to = counts_from(long, rows, tolerance)
-  prove to == counts_from(short, rows, tolerance)
   from = speed_before(rows, long.payload, to)
   slower = stop_before(rows, tolerance, long.payload, to)
   if long.distance > short.distance {

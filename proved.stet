@@ -78,13 +78,10 @@ proof fn ramp_is_needed(
   if found is some(run) and ramp.distance_at(speed) > 0 {
     low = stop_before(rows, tolerance, run.payload, run.speed)
     high = longest_stop(rows, run.payload, run.speed + tolerance)
-    prove ramp.run.distance <= high
     if speed < run.speed {
       mul_monotonic(ramp.start_distance, low, run.speed - speed)
       mul_monotonic(ramp.run.distance, high, speed - ramp.start_speed)
     }
-
-    prove not clears_curve_to(run, ramp.distance_at(speed) - 1, rows, tolerance, speed)
   }
 }
 
@@ -133,10 +130,6 @@ pub proof fn covers_every_line(
   clears_one_stretch(envelope, to, speed)
   rows = envelope.measurements
   prove speed_before(rows, to.payload, to.speed) == from.speed
-  low = stop_before(rows, envelope.tolerance, to.payload, to.speed)
-  high = longest_stop(rows, to.payload, to.speed + envelope.tolerance)
-  mul_monotonic(from.distance, low, to.speed - speed)
-  mul_monotonic(to.distance, high, speed - from.speed)
 }
 
 // The same goes for the line from standing still to a payload's slowest run.
