@@ -49,7 +49,7 @@ Repeats of a run never reach quite the same speed, and the rows can't say which 
 ## The envelope
 Each payload gets its own curve, of straight lines from standing still through a point at each speed where it was measured. That point is its longest stop from that speed plus the tolerance, or from any lower speed. The tolerance doesn't chain from run to run, reach another payload's runs or move the end of the table. The envelope is the highest of those curves, rounded up. So a cap holds whichever measured payload is on board. For a known load, make an envelope from just its rows.
 
-With 100 rows a check takes about 5 µs. With 10,000 it takes about 1 ms, and loading about 0.3 s. Loading is quadratic, so 100,000 rows take about 20 s.
+With 100 rows a check takes about 5 µs. With 10,000 it takes about 1 ms, and loading about 0.3 s. Loading is quadratic, so 100,000 rows take 20 to 40 s.
 
 ## Limits
 - **The lines are only safe if real stopping distances don't bulge above them.** Those of steady braking don't.
