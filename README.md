@@ -83,6 +83,6 @@ The proofs stop at the rows and the conditions that you pass in. They say nothin
 
 The compiler rejects motion code that builds, alters or decodes a cap, or takes one from a port. It can only get an envelope from `Envelope.new`, and can't alter that either. test/forgery.sh tries each.
 
-Inside the package, only `fastest_allowed` makes a cap. A function that's added later and hands out a speed that doesn't pass fails the proofs, and test/unchecked_caps.sh tries several. A reviewer still has two things to look for. Like motion code, such a function could check a speed against a table or conditions that it made up. And a generic function is only proved for the types that the package gives it, or for Int if there are none.
+Inside the package, only `fastest_allowed` makes a cap. A function that's added later and hands out a speed that doesn't pass fails the proofs, and test/unchecked_caps.sh tries several. A reviewer still has two things to look for. Like motion code, such a function could check a speed against a table or conditions that it made up. And a generic function isn't proved for every type and array size, so one that raises a cap for only some of them can get through.
 
 These are only tested: the wording of messages, that rows and readings can be passed from other languages, and that a machine which brakes steadily stops in time at speeds that nobody measured. The times above were measured by hand. The ranges of the numbers that you pass in are checked at run time, and no other rule above relies on such a check.
