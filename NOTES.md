@@ -4,8 +4,8 @@
 None.
 
 ## Rules that must always hold
-Each holds at every tolerance.
-1. At a granted cap, the reaction distance plus the envelope's stopping distance never exceeds the separation minus the margin.
+Each holds at every tolerance and every approach speed.
+1. At a granted cap, and at every speed below it, the reaction distance, the envelope's stopping distance and the person's travel together never exceed the separation minus the margin.
 2. The envelope is never below a measured point, and every interpolation rounds upward. It's no higher than the highest payload's curve, rounded up.
 3. The envelope never decreases as speed rises.
 4. A larger separation never yields a lower cap.
@@ -14,15 +14,22 @@ Each holds at every tolerance.
 7. The cap is the fastest speed that passes, and a machine is only told to stand still when none does.
 8. At any speed where a payload was measured, the envelope, if it reaches that speed, is never below a stop that this payload made from up to the tolerance faster.
 9. A larger tolerance never yields a higher cap, or a cap in place of a refusal.
+10. The stopping time is never below one that was measured at that speed or a lower one, and never decreases as speed rises.
+11. A faster person never yields a higher cap, or a cap in place of a refusal.
 
 ## Other rules
 - The answer is a cap whenever some speed of 1 mm/s or more passes, and otherwise a refusal, which means "stand still". There's no cap of 0. Both name the measurement that blocked a faster speed.
 - A cap has to hold for every payload in the table. If one was only measured up to 1,500 mm/s, no cap is higher, even if the others were measured faster. The envelope ends there too.
 - Below a payload's slowest measurement, its curve is a straight line from standing still, at 0 mm.
-- The reaction distance is the cap times the reaction time, and a fraction of a millimetre counts against the cap.
+- The reaction distance is the cap times the reaction time. The person's travel is the approach speed times the sum of the reaction time and the stopping time. The two are added exactly, and a fraction of a millimetre that's left counts against the cap.
+- The stopping time is built as the envelope is, from the rows' times, and rounded up to a whole millisecond. But below a payload's slowest measured speed above 0, its curve is level with its point there, down to and including 0 mm/s, even if it has a row at 0 mm/s. There's no stopping time above the table's end, or if any row lacks a time.
+- If the approach speed is above 0 and any row lacks a time, the answer is a refusal of its own kind, with no needed separation. Of the rows that lack one, it names the slowest, then the larger payload, then the longer stop.
 - Rows at 0 mm/s are accepted. A distance there counts at every speed, and the first line starts from it. Such a row makes 0 mm/s a measured speed, so stops from up to the tolerance count there too. Without one, the curve starts at 0 mm at any tolerance.
 - The blocking row is the one whose line is highest, before rounding, at 1 mm/s above the cap (or at 1 mm/s, for a refusal). A tie goes to the slower recorded speed, and then the larger payload. A row is always named as it was recorded.
 - A row's line reaches its full distance at its payload's slowest measured speed that's no more than the tolerance below its own, and is level after that. It counts as 0 up to the measured speed before that one. In between it rises from the payload's curve, or is level if the curve is already higher.
+- With an approach speed above 0, a too-close cap or refusal also names the row that sets the stopping time. It's chosen as the blocking row is, at the same speed, from lines of time. A line that's full by its payload's slowest measured speed above 0 is level all the way down.
 - If several rows end the table at the same speed, a cap names the longest stop, and then the larger payload.
 - If several payloads were only measured at 0 mm/s, the error picks one in the same way.
+- Any tie that's left between rows goes to the longer stop, and then the longer time. No time counts as shorter than 0 ms.
+- A message gives the row for distance and the row for time, even if they're the same row. A row is shown with its time if it has one, at any approach speed.
 - A person inside the margin gets the same refusal as any other, though no table could allow a speed there.
