@@ -32,8 +32,7 @@ pub spec fn is_blocking(run: Measurement, rows: [Measurement], tolerance: Int, s
   rows.has(run) and every other in rows { not is_named_before(other, run, rows, tolerance, speed) }
 }
 
-// The higher line is named, before rounding. A tie goes to the run that was recorded as slower, and
-// then the larger payload.
+// The higher line is named, before rounding.
 pub spec fn is_named_before(
   run: Measurement,
   other: Measurement,
@@ -44,8 +43,19 @@ pub spec fn is_named_before(
   ours = line_height(run, rows, tolerance, speed)
   theirs = line_height(other, rows, tolerance, speed)
   lead = ours.numerator * theirs.denominator - theirs.numerator * ours.denominator
-  wins_tie = run.speed < other.speed or (run.speed == other.speed and run.payload > other.payload)
-  lead > 0 or (lead == 0 and wins_tie)
+  lead > 0 or (lead == 0 and is_first_on_a_tie(run, other))
+}
+
+// A tie goes to the run that was recorded as slower, then the larger payload, the longer stop and
+// the longer time.
+pub spec fn is_first_on_a_tie(run: Measurement, other: Measurement) -> Bool {
+  (other.speed, run.payload, run.distance, time_rank(run))
+    > (run.speed, other.payload, other.distance, time_rank(other))
+}
+
+// On a tie, no time counts as shorter than any.
+pub spec fn time_rank(run: Measurement) -> Int {
+  if run.time is some(ms) { ms } else { -1 }
 }
 
 // An exact number of millimetres.

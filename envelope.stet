@@ -3,7 +3,7 @@
 // Each payload is interpolated by itself. If the rows were merged first, a light load's short stop
 // would pull the line down between two measurements of a heavy one.
 
-import ./curves { is_blocking, is_named_before }
+import ./curves { is_blocking, is_named_before, time_rank }
 import ./measurement { Measurement, Millimetres, MillimetresPerSecond, TableError }
 import ./ramp { Ramp, outranks_follows_rows, ramp_never_falls, rounding_keeps_rank }
 
@@ -61,7 +61,8 @@ fn fastest_like(run: Measurement, measurements: [Measurement]) -> Measurement {
   claim result.payload == run.payload and is_fastest(result, measurements)
   claim every other in measurements {
     if other.payload == run.payload and other.speed == result.speed {
-      other.distance <= result.distance
+      other.distance < result.distance
+        or (other.distance == result.distance and time_rank(other) <= time_rank(result))
     }
   }
 
@@ -76,7 +77,8 @@ fn fastest_like(run: Measurement, measurements: [Measurement]) -> Measurement {
 
 // Chooses between runs at the same speed, so that the order of a table's rows never matters.
 fn wins_tie(run: Measurement, other: Measurement) -> Bool {
-  run.speed == other.speed and (run.distance, run.payload) > (other.distance, other.payload)
+  if run.speed != other.speed { return false }
+  if run.distance != other.distance { run.distance > other.distance } else { run.precedes(other) }
 }
 
 // Returns none above the speed of `last`, where some payload's stopping distance isn't known.
@@ -160,8 +162,8 @@ spec fn is_fastest(run: Measurement, measurements: [Measurement]) -> Bool {
   every other in measurements { other.payload != run.payload or other.speed <= run.speed }
 }
 
-// Whether a run ends the table. If several do, it has to be the longest stop, and then the larger
-// payload.
+// Whether a run ends the table. If several do, it has to be the longest stop, then the larger
+// payload, and then the longer time.
 pub spec fn is_last(run: Measurement, measurements: [Measurement]) -> Bool {
   measurements.has(run)
     and is_fastest(run, measurements)
@@ -169,7 +171,10 @@ pub spec fn is_last(run: Measurement, measurements: [Measurement]) -> Bool {
     and every other in measurements {
       if other.speed == run.speed and is_fastest(other, measurements) {
         other.distance < run.distance
-          or (other.distance == run.distance and other.payload <= run.payload)
+          or (other.distance == run.distance and other.payload < run.payload)
+          or (other.distance == run.distance
+            and other.payload == run.payload
+            and time_rank(other) <= time_rank(run))
       }
     }
 }

@@ -1,4 +1,4 @@
-import ./helpers { SmallRun, SmallTolerance, model_distance, run, table_of }
+import ./helpers { SmallRun, SmallTolerance, model_distance, run, table_of, timed }
 
 test "a table that could never give a cap is rejected" {
   expect Envelope.new([], tolerance: 0) fails :empty
@@ -56,6 +56,16 @@ test "of equally long stops at the top speed, the envelope ends at the larger pa
   light = run(500, 200, payload: -1)
   heavy = run(500, 200, payload: 80)
   expect Envelope.new(each([light, heavy], [heavy, light]), tolerance: 0).last == heavy
+}
+
+test "at the end of the table, a longer time only counts after the stop and the payload" {
+  (winner, loser) = each(
+    (run(500, 201), timed(500, 200, 900)),
+    (run(500, 200, payload: 80), timed(500, 200, 900)),
+    (timed(500, 200, 900), timed(500, 200, 899)),
+    (timed(500, 200, 0), run(500, 200)),
+  )
+  expect Envelope.new(each([winner, loser], [loser, winner]), tolerance: 0).last == winner
 }
 
 test "a payload that was also measured faster doesn't end the envelope" {

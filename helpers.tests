@@ -1,7 +1,16 @@
-import ./measurement { Measurement, Millimetres, MillimetresPerSecond }
+import ./measurement { Measurement, Millimetres, MillimetresPerSecond, Milliseconds }
 
 pub fn run(speed: MillimetresPerSecond, distance: Millimetres, payload: Int = 0) -> Measurement {
   Measurement { speed, payload, distance }
+}
+
+pub fn timed(
+  speed: MillimetresPerSecond,
+  distance: Millimetres,
+  time: Milliseconds,
+  payload: Int = 0,
+) -> Measurement {
+  Measurement { speed, payload, distance, time }
 }
 
 // Few payloads and speeds, so that generated rows often share them, and every speed can be tried.

@@ -12,16 +12,34 @@ pub type Millimetres = Int where 0 <= it <= max_value
 pub type MillimetresPerSecond = Int where 0 <= it <= max_value
 pub type Milliseconds = Int where 0 <= it <= max_value
 
-// How far a machine travelled after a stop command.
+// How far a machine travelled after a stop command, and for how long.
 pub data Measurement {
   speed: MillimetresPerSecond,
   // In any unit. It only says which measurements were made with the same load.
   payload: Int,
   distance: Millimetres,
+  // From the stop command to standstill.
+  time: Milliseconds? = none,
 }
 
 Measurement is Shown {
-  fn text(self) -> Text { "{@distance} mm from {@speed} mm/s with payload {@payload}" }
+  fn text(self) -> Text {
+    stop = if @time is some(ms) { "{@distance} mm in {ms} ms" } else { "{@distance} mm" }
+    "{stop} from {@speed} mm/s with payload {@payload}"
+  }
+}
+
+// Chooses between rows that are equally good to name, so that their order in a table never matters.
+// The slower comes first, then the larger payload, the longer stop and the longer time.
+internal fn Measurement.precedes(self, other: Measurement) -> Bool {
+  if @speed != other.speed { return @speed < other.speed }
+  if @payload != other.payload { return @payload > other.payload }
+  if @distance != other.distance { return @distance > other.distance }
+
+  // No time counts as shortest.
+  ours = @time else return false
+  theirs = other.time else return true
+  ours > theirs
 }
 
 // Why a table can't give a cap at any separation.

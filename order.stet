@@ -3,10 +3,7 @@
 
 must be proved
 
-import ./curves {
-  clears_curve_to, counts_from, is_blocking, is_named_before, line_height, same_runs_same_curve,
-  speed_before, stop_before,
-}
+import ./curves { clears_curve_to, is_blocking, is_named_before, line_height, same_runs_same_curve }
 import ./envelope { highest_is_blocking, is_last }
 import ./proved { is_the_highest_curve }
 import ./speedcap { Conditions, Envelope, Measurement, MillimetresPerSecond, fastest_allowed }
@@ -128,12 +125,6 @@ proof fn same_blocking_row(
   same_line(theirs, a, b, tolerance, speed)
   prove not is_named_before(ours, theirs, b, tolerance, speed)
     and not is_named_before(theirs, ours, a, tolerance, speed)
-
-  // Neither is named before the other, so they're repeats, and only their distances could differ.
-  prove ours.speed == theirs.speed and ours.payload == theirs.payload
-  has_started(ours, a, tolerance, speed)
-  longer_repeat_is_named(ours, theirs, a, tolerance, speed)
-  longer_repeat_is_named(theirs, ours, a, tolerance, speed)
 }
 
 proof fn same_line(
@@ -146,42 +137,4 @@ proof fn same_line(
   require same_rows(a, b)
 
   claim line_height(run, a, tolerance, speed) == line_height(run, b, tolerance, speed)
-}
-
-// A run whose line is yet to start is never named, since its payload's slower run would be.
-proof fn has_started(
-  run: Measurement,
-  rows: [Measurement],
-  tolerance: MillimetresPerSecond,
-  speed: Int,
-) {
-  require speed > 0, is_blocking(run, rows, tolerance, speed)
-
-  claim speed_before(rows, run.payload, counts_from(run, rows, tolerance)) < speed
-}
-
-proof fn longer_repeat_is_named(
-  long: Measurement,
-  short: Measurement,
-  rows: [Measurement],
-  tolerance: MillimetresPerSecond,
-  speed: Int,
-) {
-  require long.speed == short.speed, long.payload == short.payload
-  require speed_before(rows, long.payload, counts_from(long, rows, tolerance)) < speed
-
-  claim if long.distance > short.distance { is_named_before(long, short, rows, tolerance, speed) }
-
-  to = counts_from(long, rows, tolerance)
-  from = speed_before(rows, long.payload, to)
-  slower = stop_before(rows, tolerance, long.payload, to)
-  if long.distance > short.distance {
-    if speed < to {
-      mul_monotonic(min(slower, short.distance), min(slower, long.distance), to - speed)
-      mul_monotonic(short.distance + 1, long.distance, speed - from)
-    }
-
-    prove line_height(long, rows, tolerance, speed).numerator
-      > line_height(short, rows, tolerance, speed).numerator
-  }
 }

@@ -67,15 +67,12 @@ pub fn Ramp.distance_at(self, speed: MillimetresPerSecond) -> Millimetres {
   exact.numerator.ceil_div(exact.denominator)
 }
 
-// Compares two ramps before rounding. A tie goes to the slower measurement and then the larger
-// payload, so that the order of a table's rows never matters.
+// Compares two ramps before rounding.
 pub fn Ramp.outranks(self, other: Ramp, speed: MillimetresPerSecond) -> Bool {
   ours = @exact_at(speed)
   theirs = other.exact_at(speed)
   lead = i128(ours.numerator) * theirs.denominator - i128(theirs.numerator) * ours.denominator
-  if lead != 0 { return lead > 0 }
-  if @run.speed != other.run.speed { return @run.speed < other.run.speed }
-  @run.payload > other.run.payload
+  if lead != 0 { lead > 0 } else { @run.precedes(other.run) }
 }
 
 data Fraction { numerator: Int, denominator: Int } where numerator >= 0 and denominator > 0

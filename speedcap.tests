@@ -1,4 +1,4 @@
-import ./helpers { SmallRun, SmallTolerance, model_distance, run, table_of }
+import ./helpers { SmallRun, SmallTolerance, model_distance, run, table_of, timed }
 
 fn cart() -> Envelope {
   Envelope.new(
@@ -76,6 +76,20 @@ test "of two rows on the same line, the slower is named, whatever its payload" {
   envelope = Envelope.new(each([slow, fast], [fast, slow]), tolerance: 0)
   expect refusal_at(envelope, 300).blocked_by == slow
   expect cap_at(envelope, 400).limit() == :too_close(slow)
+}
+
+test "of two rows that differ only in time, the longer is named, and no time is shortest" {
+  (long, short) =
+    each((timed(1000, 600, 900), timed(1000, 600, 700)), (timed(1000, 600, 0), run(1000, 600)))
+  envelope = Envelope.new(each([long, short], [short, long]), tolerance: 0)
+  expect summary(ask(envelope, 800)) == (713, :too_close(long))
+  expect summary(ask(envelope, 5000)) == (1000, :end_of_table(long))
+  expect refusal_at(envelope, 300).blocked_by == long
+}
+
+test "a row is shown with its time, if it has one" {
+  expect "{timed(500, 160, 520, payload: 150)}" == "160 mm in 520 ms from 500 mm/s with payload 150"
+  expect "{run(500, 160, payload: 150)}" == "160 mm from 500 mm/s with payload 150"
 }
 
 // The last two rows are repeats, and the one that fell short of 1000 mm/s had the shorter stop.
