@@ -18,7 +18,7 @@ pub type Envelope {
   claim @last.speed > 0 and is_last(@last, @measurements)
   claim @ramps.size == @measurements.size
   claim every row, ramp in @ramps {
-    ramp.run == @measurements[row] and ramp.follows(@measurements, @tolerance)
+    ramp.run == @measurements[row] and ramp.follows(:distance, @measurements, @tolerance)
   }
 
 // The rows may be in any order, and may repeat a speed. It takes time quadratic in their number.
@@ -38,7 +38,7 @@ pub fn Envelope.new(measurements: [Measurement], tolerance: MillimetresPerSecond
 
   last = find_last(measurements) else fail :empty
   if last.speed == 0 { fail :never_moved(last.payload) }
-  ramps = measurements.map(run => Ramp.up_to(run, measurements, tolerance))
+  ramps = measurements.map(run => Ramp.up_to(:distance, run, measurements, tolerance))
   Envelope { measurements: copy measurements, tolerance, ramps, last }
 }
 
@@ -85,24 +85,24 @@ fn wins_tie(run: Measurement, other: Measurement) -> Bool {
 pub fn Envelope.stopping_distance(self, speed: MillimetresPerSecond) -> Millimetres? {
   claim (result is not none) == reaches(@measurements, speed)
 
-  if speed > @last.speed { none } else { @highest_at(speed).distance_at(speed) }
+  if speed > @last.speed { none } else { @highest_at(speed).amount_at(speed) }
 }
 
 // Returns the ramp that sets the envelope at a speed.
 internal fn Envelope.highest_at(self, speed: MillimetresPerSecond) -> Ramp {
   claim @ramps.has(result)
-  claim every ramp in @ramps { ramp.distance_at(speed) <= result.distance_at(speed) }
+  claim every ramp in @ramps { ramp.amount_at(speed) <= result.amount_at(speed) }
   claim every ramp in @ramps { not ramp.outranks(result, speed) }
 
-  var highest = @ramps[0], longest = highest.distance_at(speed)
+  var highest = @ramps[0], longest = highest.amount_at(speed)
   for row, ramp in @ramps {
-    invariant longest == highest.distance_at(speed)
+    invariant longest == highest.amount_at(speed)
     invariant every earlier in @ramps[..row] { not earlier.outranks(highest, speed) }
 
     // Comparing the rounded distances first never goes against the exact rank.
     proof rounding_keeps_rank(ramp, highest, speed)
     proof rounding_keeps_rank(highest, ramp, speed)
-    distance = ramp.distance_at(speed)
+    distance = ramp.amount_at(speed)
     if distance > longest or (distance == longest and ramp.outranks(highest, speed)) {
       highest = ramp
       longest = distance
@@ -114,6 +114,7 @@ internal fn Envelope.highest_at(self, speed: MillimetresPerSecond) -> Ramp {
 
 pub proof fn highest_is_blocking(envelope: Envelope, speed: MillimetresPerSecond) {
   claim is_blocking(
+    :distance,
     envelope.highest_at(speed).run,
     envelope.measurements,
     envelope.tolerance,
@@ -124,9 +125,12 @@ pub proof fn highest_is_blocking(envelope: Envelope, speed: MillimetresPerSecond
 
   // No ramp outranks the highest, and ramps rank as their rows do.
   prove every row, run in envelope.measurements {
-    not is_named_before(run, highest.run, envelope.measurements, envelope.tolerance, speed)
+    not is_named_before(
+      :distance, run, highest.run, envelope.measurements, envelope.tolerance, speed,
+    )
   } by {
     outranks_follows_rows(
+      :distance,
       envelope.ramps[row],
       highest,
       envelope.measurements,

@@ -29,6 +29,12 @@ Measurement is Shown {
   }
 }
 
+// What a curve is drawn through.
+internal type Quantity = distance | time
+
+// Millimetres of distance, or milliseconds of time.
+internal type Amount = Int where 0 <= it <= max_value
+
 // Chooses between rows that are equally good to name, so that their order in a table never matters.
 // The slower comes first, then the larger payload, the longer stop and the longer time.
 internal fn Measurement.precedes(self, other: Measurement) -> Bool {

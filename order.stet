@@ -98,9 +98,11 @@ proof fn is_never_higher(a: Envelope, b: Envelope, speed: MillimetresPerSecond) 
   if a.stopping_distance(speed) is some(ours) and b.stopping_distance(speed) is some(theirs) {
     is_the_highest_curve(a, speed)
     prove every run in a.measurements {
-      clears_curve_to(run, theirs, a.measurements, a.tolerance, speed)
+      clears_curve_to(:distance, run, theirs, a.measurements, a.tolerance, speed)
     } by {
-      same_runs_same_curve(run, theirs, a.measurements, b.measurements, a.tolerance, speed)
+      same_runs_same_curve(
+        :distance, run, theirs, a.measurements, b.measurements, a.tolerance, speed,
+      )
     }
   }
 }
@@ -116,15 +118,15 @@ proof fn same_blocking_row(
 ) {
   require same_rows(a, b),
     speed > 0,
-    is_blocking(ours, a, tolerance, speed),
-    is_blocking(theirs, b, tolerance, speed)
+    is_blocking(:distance, ours, a, tolerance, speed),
+    is_blocking(:distance, theirs, b, tolerance, speed)
 
   claim ours == theirs
 
   same_line(ours, a, b, tolerance, speed)
   same_line(theirs, a, b, tolerance, speed)
-  prove not is_named_before(ours, theirs, b, tolerance, speed)
-    and not is_named_before(theirs, ours, a, tolerance, speed)
+  prove not is_named_before(:distance, ours, theirs, b, tolerance, speed)
+    and not is_named_before(:distance, theirs, ours, a, tolerance, speed)
 }
 
 proof fn same_line(
@@ -136,5 +138,6 @@ proof fn same_line(
 ) {
   require same_rows(a, b)
 
-  claim line_height(run, a, tolerance, speed) == line_height(run, b, tolerance, speed)
+  claim line_height(:distance, run, a, tolerance, speed)
+    == line_height(:distance, run, b, tolerance, speed)
 }

@@ -16,13 +16,19 @@ import ./speedcap {
 // The envelope is the first whole millimetre that's on or above every payload's curve.
 pub proof fn is_the_highest_curve(envelope: Envelope, speed: MillimetresPerSecond) {
   claim if envelope.stopping_distance(speed) is some(distance) {
-    clears_curves(distance, envelope.measurements, envelope.tolerance, speed)
-      and not clears_curves(distance - 1, envelope.measurements, envelope.tolerance, speed)
+    clears_curves(:distance, distance, envelope.measurements, envelope.tolerance, speed)
+      and not clears_curves(
+        :distance,
+        distance - 1,
+        envelope.measurements,
+        envelope.tolerance,
+        speed,
+      )
   }
 
   if envelope.stopping_distance(speed) is some(distance) {
     prove every run in envelope.measurements {
-      clears_curve_to(run, distance, envelope.measurements, envelope.tolerance, speed)
+      clears_curve_to(:distance, run, distance, envelope.measurements, envelope.tolerance, speed)
     } by {
       clears_one_stretch(envelope, run, speed)
     }
@@ -38,13 +44,13 @@ proof fn clears_one_stretch(envelope: Envelope, run: Measurement, speed: Millime
   require envelope.measurements.has(run)
 
   claim if envelope.stopping_distance(speed) is some(distance) {
-    clears_curve_to(run, distance, envelope.measurements, envelope.tolerance, speed)
+    clears_curve_to(:distance, run, distance, envelope.measurements, envelope.tolerance, speed)
   }
 
   rows = envelope.measurements
   from = speed_before(rows, run.payload, run.speed)
-  low = stop_before(rows, envelope.tolerance, run.payload, run.speed)
-  high = longest_stop(rows, run.payload, run.speed + envelope.tolerance)
+  low = stop_before(:distance, rows, envelope.tolerance, run.payload, run.speed)
+  high = longest_stop(:distance, rows, run.payload, run.speed + envelope.tolerance)
   if envelope.stopping_distance(speed) is some(distance) and from < speed < run.speed {
     if low < high {
       found = rows.find_where(
@@ -69,18 +75,18 @@ proof fn ramp_is_needed(
   tolerance: MillimetresPerSecond,
   speed: MillimetresPerSecond,
 ) {
-  require rows.has(ramp.run), ramp.follows(rows, tolerance)
+  require rows.has(ramp.run), ramp.follows(:distance, rows, tolerance)
 
-  claim not clears_curves(ramp.distance_at(speed) - 1, rows, tolerance, speed)
+  claim not clears_curves(:distance, ramp.amount_at(speed) - 1, rows, tolerance, speed)
 
   // It's under the stretch that leads up to the speed where it ends.
   found = rows.first_where(run => run.payload == ramp.run.payload and run.speed == ramp.end_speed)
-  if found is some(run) and ramp.distance_at(speed) > 0 {
-    low = stop_before(rows, tolerance, run.payload, run.speed)
-    high = longest_stop(rows, run.payload, run.speed + tolerance)
+  if found is some(run) and ramp.amount_at(speed) > 0 {
+    low = stop_before(:distance, rows, tolerance, run.payload, run.speed)
+    high = longest_stop(:distance, rows, run.payload, run.speed + tolerance)
     if speed < run.speed {
-      mul_monotonic(ramp.start_distance, low, run.speed - speed)
-      mul_monotonic(ramp.run.distance, high, speed - ramp.start_speed)
+      mul_monotonic(ramp.start_amount, low, run.speed - speed)
+      mul_monotonic(ramp.end_amount, high, speed - ramp.start_speed)
     }
   }
 }
@@ -176,6 +182,7 @@ pub proof fn allows_what_the_rows_support(
   claim (speed <= fastest_allowed(envelope, conditions).allowed_speed())
     == (reaches(envelope.measurements, speed)
       and clears_curves(
+        :distance,
         room_to_stop(conditions, speed),
         envelope.measurements,
         envelope.tolerance,
@@ -221,8 +228,12 @@ pub proof fn more_tolerance_is_never_faster(
     room = room_to_stop(conditions, speed)
     allows_what_the_rows_support(wide, conditions, speed)
     allows_what_the_rows_support(narrow, conditions, speed)
-    prove every run in rows { clears_curve_to(run, room, rows, narrow.tolerance, speed) } by {
-      tolerance_never_lowers_a_curve(run, room, rows, narrow.tolerance, wide.tolerance, speed)
+    prove every run in rows {
+      clears_curve_to(:distance, run, room, rows, narrow.tolerance, speed)
+    } by {
+      tolerance_never_lowers_a_curve(
+        :distance, run, room, rows, narrow.tolerance, wide.tolerance, speed,
+      )
     }
   }
 }
@@ -296,6 +307,7 @@ pub proof fn other_payloads_never_raise_a_cap(
     allows_what_the_rows_support(alone, conditions, speed)
     prove every run in alone.measurements {
       clears_curve_to(
+        :distance,
         run,
         room_to_stop(conditions, speed),
         alone.measurements,
@@ -304,6 +316,7 @@ pub proof fn other_payloads_never_raise_a_cap(
       )
     } by {
       same_runs_same_curve(
+        :distance,
         run,
         room_to_stop(conditions, speed),
         mixed.measurements,
@@ -332,10 +345,10 @@ pub proof fn a_cap_names_its_limit(envelope: Envelope, conditions: Conditions) {
 pub proof fn the_blocking_row_is_named(envelope: Envelope, conditions: Conditions) {
   claim match fastest_allowed(envelope, conditions) {
     :granted(cap) => if cap.limit() is :too_close(run) {
-      is_blocking(run, envelope.measurements, envelope.tolerance, cap.speed() + 1)
+      is_blocking(:distance, run, envelope.measurements, envelope.tolerance, cap.speed() + 1)
     }
     :refused(refusal) =>
-      is_blocking(refusal.blocked_by, envelope.measurements, envelope.tolerance, 1)
+      is_blocking(:distance, refusal.blocked_by, envelope.measurements, envelope.tolerance, 1)
   }
 
   speed = fastest_allowed(envelope, conditions).allowed_speed()

@@ -1,24 +1,30 @@
-// What one measurement says about the stopping distance at other speeds.
+// What one measurement says about the stopping distance, or the stopping time, at other speeds.
 
-import ./curves { counts_from, is_named_before, longest_stop, speed_before, stop_before }
-import ./measurement { Measurement, Millimetres, MillimetresPerSecond }
+import ./curves {
+  counts_from, is_named_before, is_timed, longest_stop, measured, speed_before, stop_before,
+}
+import ./measurement { Amount, Measurement, MillimetresPerSecond, Quantity }
 
-// A straight line up to a run's distance, between two neighbouring speeds that were measured with
-// its payload. It ends at the slowest that's no more than the tolerance below the run's own. After
-// that it stays level, since going faster never shortens a stop.
+// A straight line up to a run's distance or time, between two neighbouring speeds that were
+// measured with its payload. It ends at the slowest that's no more than the tolerance below the
+// run's own. After that it stays level, since going faster never shortens a stop.
 pub data Ramp {
   start_speed: MillimetresPerSecond,
-  start_distance: Millimetres,
+  start_amount: Amount,
   end_speed: MillimetresPerSecond,
+  end_amount: Amount,
   run: Measurement,
-} where start_speed <= end_speed <= run.speed and start_distance <= run.distance
+} where start_speed <= end_speed <= run.speed and start_amount <= end_amount
 
 pub fn Ramp.up_to(
+  quantity: Quantity,
   run: Measurement,
   measurements: [Measurement],
   tolerance: MillimetresPerSecond,
 ) -> Ramp {
-  claim result.run == run and result.follows(measurements, tolerance)
+  proved require quantity == :distance or (run.time is not none and is_timed(measurements))
+
+  claim result.run == run and result.follows(quantity, measurements, tolerance)
 
   var slower: MillimetresPerSecond? = none, end_speed = run.speed
   for row, other in measurements {
@@ -37,28 +43,45 @@ pub fn Ramp.up_to(
     }
   }
 
-  // Standing still isn't a measured speed, so the tolerance brings no stop down to it.
-  start_speed = slower else return Ramp { start_speed: 0, start_distance: 0, end_speed, run }
+  // Brakes take time to bite at any speed, so a time never rises from standing still.
+  end_amount = amount_of(quantity, run)
+  if quantity == :time and (slower is none or slower == 0) {
+    return Ramp { start_speed: 0, start_amount: end_amount, end_speed: 0, end_amount, run }
+  }
 
-  var longest: Millimetres = 0
+  // Standing still isn't a measured speed, so the tolerance brings no stop down to it.
+  start_speed = slower
+    else return Ramp { start_speed: 0, start_amount: 0, end_speed, end_amount, run }
+
+  var longest: Amount = 0
   for row, other in measurements {
-    invariant longest == longest_stop(measurements[..row], run.payload, start_speed + tolerance)
+    invariant longest
+      == longest_stop(quantity, measurements[..row], run.payload, start_speed + tolerance)
 
     if other.payload == run.payload and other.speed <= start_speed + tolerance {
-      longest = max(longest, other.distance)
+      longest = max(longest, amount_of(quantity, other))
     }
   }
 
   // If a slower run took longer to stop, its own ramp is the higher one, and this one is level.
-  Ramp { start_speed, start_distance: min(longest, run.distance), end_speed, run }
+  Ramp { start_speed, start_amount: min(longest, end_amount), end_speed, end_amount, run }
+}
+
+fn amount_of(quantity: Quantity, run: Measurement) -> Amount {
+  proved require quantity == :distance or run.time is not none
+
+  match quantity {
+    :distance => run.distance
+    :time => run.time else panic("times are only drawn for a table that has them all")
+  }
 }
 
 // Returns 0 up to the start, which is left to the slower measurements' ramps.
-pub fn Ramp.distance_at(self, speed: MillimetresPerSecond) -> Millimetres {
-  claim result <= @run.distance
-  claim if speed >= @end_speed { result == @run.distance }
+pub fn Ramp.amount_at(self, speed: MillimetresPerSecond) -> Amount {
+  claim result <= @end_amount
+  claim if speed >= @end_speed { result == @end_amount }
 
-  // In between, it's the first whole millimetre that isn't below the line.
+  // In between, it's the first whole number that isn't below the line.
   claim if @start_speed < speed < @end_speed {
     covers_line(result, speed, self) and not covers_line(result - 1, speed, self)
   }
@@ -78,10 +101,10 @@ pub fn Ramp.outranks(self, other: Ramp, speed: MillimetresPerSecond) -> Bool {
 data Fraction { numerator: Int, denominator: Int } where numerator >= 0 and denominator > 0
 
 fn Ramp.exact_at(self, speed: MillimetresPerSecond) -> Fraction {
-  if speed >= @end_speed { return Fraction { numerator: @run.distance, denominator: 1 } }
+  if speed >= @end_speed { return Fraction { numerator: @end_amount, denominator: 1 } }
   if speed <= @start_speed { return Fraction { numerator: 0, denominator: 1 } }
   Fraction {
-    numerator: @start_distance * (@end_speed - speed) + @run.distance * (speed - @start_speed),
+    numerator: @start_amount * (@end_speed - speed) + @end_amount * (speed - @start_speed),
     denominator: @end_speed - @start_speed,
   }
 }
@@ -93,17 +116,17 @@ pub proof fn ramp_never_falls(
 ) {
   require slower <= faster
 
-  claim ramp.distance_at(slower) <= ramp.distance_at(faster)
+  claim ramp.amount_at(slower) <= ramp.amount_at(faster)
 }
 
 pub proof fn rounding_keeps_rank(high: Ramp, low: Ramp, speed: MillimetresPerSecond) {
-  claim if high.distance_at(speed) > low.distance_at(speed) {
+  claim if high.amount_at(speed) > low.amount_at(speed) {
     high.outranks(low, speed) and not low.outranks(high, speed)
   }
 
   // The whole number that the low ramp rounds up to lies between the two.
-  whole = low.distance_at(speed)
-  if high.distance_at(speed) > whole {
+  whole = low.amount_at(speed)
+  if high.amount_at(speed) > whole {
     above = high.exact_at(speed)
     below = low.exact_at(speed)
     mul_monotonic(below.numerator, whole * below.denominator, above.denominator)
@@ -112,35 +135,47 @@ pub proof fn rounding_keeps_rank(high: Ramp, low: Ramp, speed: MillimetresPerSec
 
 // Ramps rank just as their rows should be named.
 pub proof fn outranks_follows_rows(
+  quantity: Quantity,
   a: Ramp,
   b: Ramp,
   rows: [Measurement],
   tolerance: Int,
   speed: MillimetresPerSecond,
 ) {
-  require a.follows(rows, tolerance), b.follows(rows, tolerance)
+  require a.follows(quantity, rows, tolerance), b.follows(quantity, rows, tolerance)
 
-  claim a.outranks(b, speed) == is_named_before(a.run, b.run, rows, tolerance, speed)
+  claim a.outranks(b, speed) == is_named_before(quantity, a.run, b.run, rows, tolerance, speed)
 }
 
-pub proof fn above_ramp_covers_line(ramp: Ramp, distance: Int, speed: MillimetresPerSecond) {
-  require ramp.start_speed < speed < ramp.end_speed, distance >= ramp.distance_at(speed)
+pub proof fn above_ramp_covers_line(ramp: Ramp, amount: Int, speed: MillimetresPerSecond) {
+  require ramp.start_speed < speed < ramp.end_speed, amount >= ramp.amount_at(speed)
 
-  claim covers_line(distance, speed, ramp)
+  claim covers_line(amount, speed, ramp)
 }
 
-// Whether a distance at some speed is on or above the exact line between a ramp's ends.
-pub spec fn covers_line(distance: Int, speed: Int, ramp: Ramp) -> Bool {
-  distance * (ramp.end_speed - ramp.start_speed)
-    >= ramp.start_distance * (ramp.end_speed - speed)
-      + ramp.run.distance * (speed - ramp.start_speed)
+// Whether an amount at some speed is on or above the exact line between a ramp's ends.
+pub spec fn covers_line(amount: Int, speed: Int, ramp: Ramp) -> Bool {
+  amount * (ramp.end_speed - ramp.start_speed)
+    >= ramp.start_amount * (ramp.end_speed - speed) + ramp.end_amount * (speed - ramp.start_speed)
 }
 
 // Whether the ramp ends where its run starts to count in full, and starts on its payload's curve
-// at the next slower speed, as far as its own distance allows.
-pub spec fn Ramp.follows(self, measurements: [Measurement], tolerance: Int) -> Bool {
-  @end_speed == counts_from(@run, measurements, tolerance)
-    and @start_speed == speed_before(measurements, @run.payload, @end_speed)
-    and @start_distance
-      == min(stop_before(measurements, tolerance, @run.payload, @end_speed), @run.distance)
+// at the next slower speed, as far as its own amount allows. A time that would start at 0 mm/s is
+// full from there.
+pub spec fn Ramp.follows(
+  self,
+  quantity: Quantity,
+  measurements: [Measurement],
+  tolerance: Int,
+) -> Bool {
+  to = counts_from(@run, measurements, tolerance)
+  @end_amount == measured(quantity, @run)
+    and @start_speed == speed_before(measurements, @run.payload, to)
+    and if quantity == :time and @start_speed == 0 {
+      @end_speed == 0
+    } else {
+      @end_speed == to
+        and @start_amount
+          == min(stop_before(quantity, measurements, tolerance, @run.payload, to), @end_amount)
+    }
 }

@@ -148,7 +148,7 @@ fn separation_for(envelope: Envelope, conditions: Conditions, speed: Millimetres
   proved require speed <= envelope.last.speed
 
   reaction_distance = (speed * conditions.reaction_ms).ceil_div(1000)
-  reaction_distance + envelope.highest_at(speed).distance_at(speed) + conditions.margin
+  reaction_distance + envelope.highest_at(speed).amount_at(speed) + conditions.margin
 }
 
 // The separation rule. It's in micrometres, where the reaction distance is exact.
