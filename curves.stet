@@ -185,6 +185,13 @@ pub spec fn is_timed(rows: [Measurement]) -> Bool {
   every run in rows { run.time is not none }
 }
 
+// Whether a run is the one to name for a missing time.
+pub spec fn is_first_untimed(run: Measurement, rows: [Measurement]) -> Bool {
+  rows.has(run)
+    and run.time is none
+    and every other in rows { other.time is not none or not is_first_on_a_tie(other, run) }
+}
+
 // A payload's curve depends only on which runs were measured with it.
 pub proof fn same_runs_same_curve(
   quantity: Quantity,

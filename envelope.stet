@@ -1,10 +1,13 @@
-// The upper envelope of a stopping-distance table: at each speed, the highest of its ramps.
+// The upper envelope of a stopping-distance table: at each speed, the highest of its ramps. The
+// stopping time is built in the same way, from ramps of its own.
 //
 // Each payload is interpolated by itself. If the rows were merged first, a light load's short stop
 // would pull the line down between two measurements of a heavy one.
 
-import ./curves { is_blocking, is_named_before, time_rank }
-import ./measurement { Measurement, Millimetres, MillimetresPerSecond, TableError }
+import ./curves { is_blocking, is_first_untimed, is_named_before, is_timed, time_rank }
+import ./measurement {
+  Amount, Measurement, Millimetres, MillimetresPerSecond, Milliseconds, Quantity, TableError,
+}
 import ./ramp { Ramp, outranks_follows_rows, ramp_never_falls, rounding_keeps_rank }
 
 pub type Envelope {
@@ -12,6 +15,9 @@ pub type Envelope {
   // How much faster a stop may have been made, and still count at a speed that was measured.
   pub readonly tolerance: MillimetresPerSecond,
   internal readonly ramps: List<Ramp>,
+  // The first row that lacks a time. If there is one, the table has no ramps of time.
+  internal readonly untimed: Measurement?,
+  internal readonly time_ramps: List<Ramp>,
   // The fastest run of the payload whose measurements end first. The envelope ends there too.
   pub readonly last: Measurement,
 }
@@ -19,6 +25,12 @@ pub type Envelope {
   claim @ramps.size == @measurements.size
   claim every row, ramp in @ramps {
     ramp.run == @measurements[row] and ramp.follows(:distance, @measurements, @tolerance)
+  }
+  claim (@untimed is none) == is_timed(@measurements)
+  claim if @untimed is some(run) { is_first_untimed(run, @measurements) }
+  claim @time_ramps.size == if @untimed is none { @measurements.size } else { 0 }
+  claim every row, ramp in @time_ramps {
+    ramp.run == @measurements[row] and ramp.follows(:time, @measurements, @tolerance)
   }
 
 // The rows may be in any order, and may repeat a speed. It takes time quadratic in their number.
@@ -39,7 +51,28 @@ pub fn Envelope.new(measurements: [Measurement], tolerance: MillimetresPerSecond
   last = find_last(measurements) else fail :empty
   if last.speed == 0 { fail :never_moved(last.payload) }
   ramps = measurements.map(run => Ramp.up_to(:distance, run, measurements, tolerance))
-  Envelope { measurements: copy measurements, tolerance, ramps, last }
+  untimed = find_untimed(measurements)
+  time_ramps: List<Ramp> = if untimed is none {
+    measurements.map(run => Ramp.up_to(:time, run, measurements, tolerance))
+  } else {
+    []
+  }
+
+  Envelope { measurements: copy measurements, tolerance, ramps, untimed, time_ramps, last }
+}
+
+fn find_untimed(measurements: [Measurement]) -> Measurement? {
+  claim (result is none) == is_timed(measurements)
+  claim if result is some(run) { is_first_untimed(run, measurements) }
+
+  var first: Measurement? = none
+  for run in measurements {
+    if run.time is not none { continue }
+    if first is some(earlier) and not run.precedes(earlier) { continue }
+    first = run
+  }
+
+  first
 }
 
 fn find_last(measurements: [Measurement]) -> Measurement? {
@@ -85,53 +118,74 @@ fn wins_tie(run: Measurement, other: Measurement) -> Bool {
 pub fn Envelope.stopping_distance(self, speed: MillimetresPerSecond) -> Millimetres? {
   claim (result is not none) == reaches(@measurements, speed)
 
-  if speed > @last.speed { none } else { @highest_at(speed).amount_at(speed) }
+  if speed > @last.speed { none } else { @highest_at(:distance, speed).amount_at(speed) }
 }
 
-// Returns the ramp that sets the envelope at a speed.
-internal fn Envelope.highest_at(self, speed: MillimetresPerSecond) -> Ramp {
-  claim @ramps.has(result)
-  claim every ramp in @ramps { ramp.amount_at(speed) <= result.amount_at(speed) }
-  claim every ramp in @ramps { not ramp.outranks(result, speed) }
+// Returns none above the speed of `last` too, and at every speed if any row lacks a time.
+pub fn Envelope.stopping_time(self, speed: MillimetresPerSecond) -> Milliseconds? {
+  claim (result is not none) == (reaches(@measurements, speed) and is_timed(@measurements))
 
-  var highest = @ramps[0], longest = highest.amount_at(speed)
-  for row, ramp in @ramps {
+  if speed > @last.speed or @untimed is not none { return none }
+  @highest_at(:time, speed).amount_at(speed)
+}
+
+internal fn Envelope.ramps_of(self, quantity: Quantity) -> [Ramp] {
+  if quantity == :distance { @ramps } else { @time_ramps }
+}
+
+// Returns the ramp that sets the stopping distance, or the stopping time, at a speed.
+internal fn Envelope.highest_at(self, quantity: Quantity, speed: MillimetresPerSecond) -> Ramp {
+  proved require @knows(quantity)
+
+  claim @ramps_of(quantity).has(result)
+  claim every ramp in @ramps_of(quantity) { ramp.amount_at(speed) <= result.amount_at(speed) }
+  claim every ramp in @ramps_of(quantity) { not ramp.outranks(result, speed) }
+
+  ramps = @ramps_of(quantity)
+  var highest = ramps[0], longest = highest.amount_at(speed)
+  for row, ramp in ramps {
     invariant longest == highest.amount_at(speed)
-    invariant every earlier in @ramps[..row] { not earlier.outranks(highest, speed) }
+    invariant every earlier in ramps[..row] { not earlier.outranks(highest, speed) }
 
-    // Comparing the rounded distances first never goes against the exact rank.
+    // Comparing the rounded amounts first never goes against the exact rank.
     proof rounding_keeps_rank(ramp, highest, speed)
     proof rounding_keeps_rank(highest, ramp, speed)
-    distance = ramp.amount_at(speed)
-    if distance > longest or (distance == longest and ramp.outranks(highest, speed)) {
+    amount = ramp.amount_at(speed)
+    if amount > longest or (amount == longest and ramp.outranks(highest, speed)) {
       highest = ramp
-      longest = distance
+      longest = amount
     }
   }
 
   highest
 }
 
-pub proof fn highest_is_blocking(envelope: Envelope, speed: MillimetresPerSecond) {
+pub proof fn highest_is_blocking(
+  quantity: Quantity,
+  envelope: Envelope,
+  speed: MillimetresPerSecond,
+) {
+  require envelope.knows(quantity)
+
   claim is_blocking(
-    :distance,
-    envelope.highest_at(speed).run,
+    quantity,
+    envelope.highest_at(quantity, speed).run,
     envelope.measurements,
     envelope.tolerance,
     speed,
   )
 
-  highest = envelope.highest_at(speed)
+  highest = envelope.highest_at(quantity, speed)
 
   // No ramp outranks the highest, and ramps rank as their rows do.
   prove every row, run in envelope.measurements {
     not is_named_before(
-      :distance, run, highest.run, envelope.measurements, envelope.tolerance, speed,
+      quantity, run, highest.run, envelope.measurements, envelope.tolerance, speed,
     )
   } by {
     outranks_follows_rows(
-      :distance,
-      envelope.ramps[row],
+      quantity,
+      envelope.ramps_of(quantity)[row],
       highest,
       envelope.measurements,
       envelope.tolerance,
@@ -140,19 +194,35 @@ pub proof fn highest_is_blocking(envelope: Envelope, speed: MillimetresPerSecond
   }
 }
 
-// The envelope never decreases as speed rises.
+// Neither the stopping distance nor the stopping time ever decreases as speed rises.
 pub proof fn envelope_never_falls(
+  quantity: Quantity,
   envelope: Envelope,
   slower: MillimetresPerSecond,
   faster: MillimetresPerSecond,
 ) {
   require slower <= faster
 
-  claim if envelope.stopping_distance(faster) is some(far) {
-    envelope.stopping_distance(slower) is some(near) and near <= far
+  claim if envelope.stopping(quantity, faster) is some(far) {
+    envelope.stopping(quantity, slower) is some(near) and near <= far
   }
 
-  ramp_never_falls(envelope.highest_at(slower), slower, faster)
+  if envelope.knows(quantity) {
+    ramp_never_falls(envelope.highest_at(quantity, slower), slower, faster)
+  }
+}
+
+// Lets one claim cover both of the public calls.
+internal spec fn Envelope.stopping(
+  self,
+  quantity: Quantity,
+  speed: MillimetresPerSecond,
+) -> Amount? {
+  if quantity == :distance { @stopping_distance(speed) } else { @stopping_time(speed) }
+}
+
+internal spec fn Envelope.knows(self, quantity: Quantity) -> Bool {
+  quantity == :distance or is_timed(@measurements)
 }
 
 // Whether every payload in the table was measured at this speed or a higher one.

@@ -1,4 +1,6 @@
-import ./helpers { SmallRun, SmallTolerance, model_distance, run, table_of, timed }
+import ./helpers {
+  SmallRun, SmallTolerance, Timing, example_rows, model_distance, model_time, run, table_of, timed,
+}
 
 test "a table that could never give a cap is rejected" {
   expect Envelope.new([], tolerance: 0) fails :empty
@@ -31,7 +33,7 @@ test "a lucky short stop doesn't make a dip" {
   envelope = Envelope.new([run(500, 300), run(1000, 250), run(1500, 800)], tolerance: 0)
   expect envelope.stopping_distance(1000) == 300
   expect envelope.stopping_distance(1250) == 550
-  expect envelope.highest_at(1000).run == run(500, 300)
+  expect envelope.highest_at(:distance, 1000).run == run(500, 300)
 }
 
 test "a light load's short stop doesn't hide a heavy load's long one" {
@@ -103,11 +105,53 @@ test "a tolerance only reaches down to 0 mm/s if that was measured" {
   expect Envelope.new(moving + [run(0, 0)], tolerance: 20).stopping_distance(0) == 50
 }
 
+test "the stopping time is the highest curve, rounded up, as far as the table goes" {
+  envelope = Envelope.new(example_rows, tolerance: 20)
+  (speed, time) = each((0, 520), (1, 520), (500, 520), (501, 521), (750, 720), (1000, 920))
+  expect envelope.stopping_time(speed) == time
+  expect envelope.stopping_time(1001) is none
+}
+
+test "the stopping time doesn't start from 0, even if that was measured" {
+  envelope =
+    Envelope.new([timed(0, 0, 0), timed(500, 160, 520), timed(1000, 520, 920)], tolerance: 0)
+  expect envelope.stopping_time(each(0, 1, 250)) == 520
+}
+
+test "a long time that was measured at rest counts at every speed" {
+  envelope =
+    Envelope.new([timed(0, 0, 700), timed(500, 160, 520), timed(1000, 520, 920)], tolerance: 0)
+  expect envelope.stopping_time(each(0, 1, 500)) == 700
+  expect envelope.stopping_time(750) == 810
+}
+
+test "each payload's time is level below its own slowest speed" {
+  envelope = Envelope.new(
+    [timed(100, 10, 200), timed(1000, 340, 580), timed(1000, 520, 920, payload: 150)],
+    tolerance: 0,
+  )
+  expect envelope.stopping_time(1) == 920
+}
+
+test "a short time doesn't hide a long one from within the tolerance" {
+  rows = [timed(500, 160, 500), timed(980, 500, 700), timed(1000, 500, 900)]
+  expect Envelope.new(rows, tolerance: 20).stopping_time(980) == 900
+  expect Envelope.new(rows, tolerance: 19).stopping_time(980) == 700
+}
+
+test "there's no stopping time if any row lacks one, even past the end of the table" {
+  lacking = each(run(500, 160, payload: 150), run(0, 0), run(2000, 1180))
+  envelope = Envelope.new(example_rows + [lacking], tolerance: 20)
+  expect envelope.stopping_time(500) is none
+  expect envelope.stopping_distance(500) == 160
+}
+
 test "the envelope matches a plain model at every speed" (
   runs: List<SmallRun>,
+  timing: Timing,
   tolerance: SmallTolerance,
 ) {
-  measurements = table_of(runs)
+  measurements = table_of(runs, timing)
   envelope = Envelope.new(measurements, tolerance) catch _ {
     expect measurements.is_empty() or model_distance(measurements, tolerance, 1) is none
     return
@@ -116,5 +160,7 @@ test "the envelope matches a plain model at every speed" (
   for speed in 0..=41 {
     expect envelope.stopping_distance(speed).map(mm => Int(mm))
       == model_distance(measurements, tolerance, speed)
+    expect envelope.stopping_time(speed).map(ms => Int(ms))
+      == model_time(measurements, tolerance, speed)
   }
 }

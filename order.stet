@@ -69,11 +69,11 @@ pub proof fn same_answer(a: Envelope, b: Envelope, conditions: Conditions) {
     same_envelope(a, b, speed + 1)
 
     // Both tables name a blocking row, and there is only one.
-    highest_is_blocking(a, speed + 1)
-    highest_is_blocking(b, speed + 1)
+    highest_is_blocking(:distance, a, speed + 1)
+    highest_is_blocking(:distance, b, speed + 1)
     same_blocking_row(
-      a.highest_at(speed + 1).run,
-      b.highest_at(speed + 1).run,
+      a.highest_at(:distance, speed + 1).run,
+      b.highest_at(:distance, speed + 1).run,
       a.measurements,
       b.measurements,
       a.tolerance,

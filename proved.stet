@@ -33,7 +33,7 @@ pub proof fn is_the_highest_curve(envelope: Envelope, speed: MillimetresPerSecon
       clears_one_stretch(envelope, run, speed)
     }
 
-    ramp = envelope.highest_at(speed)
+    ramp = envelope.highest_at(:distance, speed)
     ramp_is_needed(ramp, envelope.measurements, envelope.tolerance, speed)
   }
 }
@@ -352,7 +352,7 @@ pub proof fn the_blocking_row_is_named(envelope: Envelope, conditions: Condition
   }
 
   speed = fastest_allowed(envelope, conditions).allowed_speed()
-  if speed < envelope.last.speed { highest_is_blocking(envelope, speed + 1) }
+  if speed < envelope.last.speed { highest_is_blocking(:distance, envelope, speed + 1) }
 }
 
 // A refusal names a row of the table, and exactly the separation from which caps are granted.

@@ -97,7 +97,7 @@ pub fn fastest_allowed(envelope: Envelope, conditions: Conditions) -> Answer {
   speed = search(envelope, conditions)
   if speed == 0 {
     return :refused(Refusal {
-      blocked_by: envelope.highest_at(1).run,
+      blocked_by: envelope.highest_at(:distance, 1).run,
       needed_separation: separation_for(envelope, conditions, 1),
     })
   }
@@ -105,7 +105,7 @@ pub fn fastest_allowed(envelope: Envelope, conditions: Conditions) -> Answer {
   limit: Limit = if speed == envelope.last.speed {
     :end_of_table(envelope.last)
   } else {
-    :too_close(envelope.highest_at(speed + 1).run)
+    :too_close(envelope.highest_at(:distance, speed + 1).run)
   }
 
   :granted(SpeedCap {
@@ -148,7 +148,7 @@ fn separation_for(envelope: Envelope, conditions: Conditions, speed: Millimetres
   proved require speed <= envelope.last.speed
 
   reaction_distance = (speed * conditions.reaction_ms).ceil_div(1000)
-  reaction_distance + envelope.highest_at(speed).amount_at(speed) + conditions.margin
+  reaction_distance + envelope.highest_at(:distance, speed).amount_at(speed) + conditions.margin
 }
 
 // The separation rule. It's in micrometres, where the reaction distance is exact.
@@ -173,7 +173,9 @@ pub proof fn slower_passes_too(
     passes(envelope, conditions, slower)
   }
 
-  if slower <= faster { envelopes.envelope_never_falls(envelope, slower, faster) }
+  if slower <= faster {
+    envelopes.envelope_never_falls(:distance, envelope, slower, faster)
+  }
 }
 
 pub spec fn Answer.allowed_speed(self) -> Int {

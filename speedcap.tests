@@ -1,4 +1,4 @@
-import ./helpers { SmallRun, SmallTolerance, model_distance, run, table_of, timed }
+import ./helpers { SmallRun, SmallTolerance, Timing, model_distance, run, table_of, timed }
 
 fn cart() -> Envelope {
   Envelope.new(
@@ -166,11 +166,12 @@ data SmallConditions { separation: Int, reaction_ms: Int, margin: Int }
 
 test "the answer matches a model that tries every speed" (
   runs: List<SmallRun>,
+  timing: Timing,
   tolerance: SmallTolerance,
   small: SmallConditions,
 ) {
   SmallConditions { separation, reaction_ms, margin } = small
-  measurements = table_of(runs)
+  measurements = table_of(runs, timing)
   envelope = Envelope.new(measurements, tolerance) catch _ { return }
 
   var expected = 0
@@ -187,10 +188,11 @@ test "the answer matches a model that tries every speed" (
 
 test "the named measurement sets the envelope at the speed that was blocked" (
   runs: List<SmallRun>,
+  timing: Timing,
   tolerance: SmallTolerance,
   separation: u8,
 ) {
-  measurements = table_of(runs)
+  measurements = table_of(runs, timing)
   envelope = Envelope.new(measurements, tolerance) catch _ { return }
   (named, speed) = match ask(envelope, 300 + Int(separation)) {
     :refused(refusal) => (refusal.blocked_by, 1)
@@ -210,10 +212,11 @@ test "the named measurement sets the envelope at the speed that was blocked" (
 
 test "the order of the rows changes no answer" (
   runs: List<SmallRun>,
+  timing: Timing,
   tolerance: SmallTolerance,
   separation: u8,
 ) {
-  measurements = table_of(runs)
+  measurements = table_of(runs, timing)
   forward = Envelope.new(measurements, tolerance) catch _ { return }
   backward = Envelope.new(measurements.reversed(), tolerance)
   expect forward.last == backward.last
@@ -223,12 +226,13 @@ test "the order of the rows changes no answer" (
 
 test "a larger tolerance never yields a higher cap" (
   runs: List<SmallRun>,
+  timing: Timing,
   tolerance: SmallTolerance,
   extra: SmallTolerance,
   separation: u8,
 ) {
-  narrow = Envelope.new(table_of(runs), tolerance) catch _ { return }
-  wide = Envelope.new(table_of(runs), tolerance + extra)
+  narrow = Envelope.new(table_of(runs, timing), tolerance) catch _ { return }
+  wide = Envelope.new(table_of(runs, timing), tolerance + extra)
   expect wide.last == narrow.last
   expect summary(ask(wide, 300 + Int(separation))).0
     <= summary(ask(narrow, 300 + Int(separation))).0

@@ -59,6 +59,8 @@ Saved is Json' ''
 
 # Tampering with a loaded envelope.
 rejected private-field '' 'envelope.ramps.clear()'
+rejected private-field '' 'envelope.time_ramps.clear()'
+rejected private-field '' 'envelope.untimed = none'
 rejected private-field '' 'envelope.measurements.clear()'
 rejected private-field '' 'envelope.last.speed = 9000'
 rejected private-field '' 'envelope.tolerance = 20'
