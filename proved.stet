@@ -4,8 +4,8 @@
 must be proved
 
 import ./curves {
-  clears_curve_to, clears_curves, is_blocking, longest_stop, same_runs_same_curve, speed_before,
-  stop_before, tolerance_never_lowers_a_curve,
+  clears_curve_to, clears_curves, is_blocking, is_first_untimed, longest_stop, same_runs_same_curve,
+  speed_before, stop_before, tolerance_never_lowers_a_curve,
 }
 import ./envelope { highest_is_blocking, is_last, reaches }
 import ./ramp { Ramp, above_ramp_covers_line }
@@ -347,8 +347,9 @@ pub proof fn the_blocking_row_is_named(envelope: Envelope, conditions: Condition
     :granted(cap) => if cap.limit() is :too_close(run) {
       is_blocking(:distance, run, envelope.measurements, envelope.tolerance, cap.speed() + 1)
     }
-    :refused(refusal) =>
-      is_blocking(:distance, refusal.blocked_by, envelope.measurements, envelope.tolerance, 1)
+    :refused(:too_close(shortfall)) =>
+      is_blocking(:distance, shortfall.blocked_by, envelope.measurements, envelope.tolerance, 1)
+    :refused(:missing_time(run)) => is_first_untimed(run, envelope.measurements)
   }
 
   speed = fastest_allowed(envelope, conditions).allowed_speed()
@@ -361,10 +362,10 @@ pub proof fn a_refusal_says_what_is_needed(
   conditions: Conditions,
   separation: Int,
 ) {
-  claim if fastest_allowed(envelope, conditions) is :refused(refusal) {
-    envelope.measurements.has(refusal.blocked_by)
+  claim if fastest_allowed(envelope, conditions) is :refused(:too_close(shortfall)) {
+    envelope.measurements.has(shortfall.blocked_by)
       and (fastest_allowed(envelope, Conditions { ..conditions, separation }) is :granted(_))
-        == (separation >= refusal.needed_separation)
+        == (separation >= shortfall.needed_separation)
   }
 
   later = Conditions { ..conditions, separation }

@@ -24,13 +24,21 @@ pub data Conditions {
   separation: Int,
   reaction_ms: Milliseconds,
   margin: Millimetres,
+  // How fast the person may come closer. It has no default, so that nobody skips it.
+  approach_speed: MillimetresPerSecond,
 }
 
 // A refusal is a case and not a failure, since a failure could pass out of a control loop unseen.
 pub type Answer = granted(SpeedCap) | refused(Refusal)
 
-// Not even 1 mm/s passes the check, so the machine has to stand still.
-pub data Refusal {
+// Why the machine has to stand still.
+pub type Refusal =
+  // Not even 1 mm/s passes the check.
+  | too_close(Shortfall)
+  // The person is moving and this row has no stopping time, so no separation would do.
+  | missing_time(Measurement)
+
+pub data Shortfall {
   blocked_by: Measurement,
   // The least separation, in millimetres, at which a cap would be granted.
   needed_separation: Int,
@@ -38,7 +46,11 @@ pub data Refusal {
 
 Refusal is Shown {
   fn text(self) -> Text {
-    "moving needs {@needed_separation} mm of separation, given the stop of {@blocked_by}"
+    match self {
+      :too_close(Shortfall { blocked_by, needed_separation }) =>
+        "moving needs {needed_separation} mm of separation, given the stop of {blocked_by}"
+      :missing_time(run) => "moving near an approaching person needs a time for the stop of {run}"
+    }
   }
 }
 
@@ -94,12 +106,16 @@ pub fn fastest_allowed(envelope: Envelope, conditions: Conditions) -> Answer {
 
   claim never allocates
 
+  if conditions.approach_speed > 0 and envelope.untimed is some(run) {
+    return :refused(:missing_time(run))
+  }
+
   speed = search(envelope, conditions)
   if speed == 0 {
-    return :refused(Refusal {
+    return :refused(:too_close(Shortfall {
       blocked_by: envelope.highest_at(:distance, 1).run,
       needed_separation: separation_for(envelope, conditions, 1),
-    })
+    }))
   }
 
   limit: Limit = if speed == envelope.last.speed {
@@ -116,6 +132,8 @@ pub fn fastest_allowed(envelope: Envelope, conditions: Conditions) -> Answer {
 
 // Finds the fastest speed that passes by halving, or returns 0 if no speed above 0 does.
 fn search(envelope: Envelope, conditions: Conditions) -> MillimetresPerSecond {
+  proved require has_needed_times(envelope, conditions)
+
   claim result <= envelope.last.speed
   claim result == 0 or passes(envelope, conditions, result)
   claim every speed: MillimetresPerSecond {
@@ -145,21 +163,45 @@ fn search(envelope: Envelope, conditions: Conditions) -> MillimetresPerSecond {
 
 // Returns the least separation at which a speed passes.
 fn separation_for(envelope: Envelope, conditions: Conditions, speed: MillimetresPerSecond) -> Int {
-  proved require speed <= envelope.last.speed
+  proved require speed <= envelope.last.speed and has_needed_times(envelope, conditions)
 
-  reaction_distance = (speed * conditions.reaction_ms).ceil_div(1000)
-  reaction_distance + envelope.highest_at(:distance, speed).amount_at(speed) + conditions.margin
+  // The reaction distance and the person's travel are added exactly, and then rounded up once.
+  var micrometres = speed * conditions.reaction_ms
+  if conditions.approach_speed > 0 {
+    stopping_time = envelope.highest_at(:time, speed).amount_at(speed)
+    micrometres += conditions.approach_speed * (conditions.reaction_ms + stopping_time)
+  }
+
+  stopping_distance = envelope.highest_at(:distance, speed).amount_at(speed)
+  micrometres.ceil_div(1000) + stopping_distance + conditions.margin
 }
 
-// The separation rule. It's in micrometres, where the reaction distance is exact.
+spec fn has_needed_times(envelope: Envelope, conditions: Conditions) -> Bool {
+  conditions.approach_speed == 0 or envelope.knows(:time)
+}
+
+// The separation rule. It's in micrometres, where the reaction distance and the person's travel
+// are exact.
 pub spec fn passes(
   envelope: Envelope,
   conditions: Conditions,
   speed: MillimetresPerSecond,
 ) -> Bool {
   envelope.stopping_distance(speed) is some(distance)
-    and speed * conditions.reaction_ms + 1000 * distance
+    and persons_travel(envelope, conditions, speed) is some(travel)
+    and speed * conditions.reaction_ms + 1000 * distance + travel
       <= 1000 * (conditions.separation - conditions.margin)
+}
+
+// How many micrometres the person covers while the machine reacts and stops, if that's known.
+internal spec fn persons_travel(
+  envelope: Envelope,
+  conditions: Conditions,
+  speed: MillimetresPerSecond,
+) -> Int? {
+  if conditions.approach_speed == 0 { return 0 }
+  time = envelope.stopping_time(speed) else return none
+  conditions.approach_speed * (conditions.reaction_ms + time)
 }
 
 // A cap is an upper limit, so the drive may run at any speed below it.
@@ -175,6 +217,7 @@ pub proof fn slower_passes_too(
 
   if slower <= faster {
     envelopes.envelope_never_falls(:distance, envelope, slower, faster)
+    envelopes.envelope_never_falls(:time, envelope, slower, faster)
   }
 }
 

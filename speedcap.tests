@@ -1,4 +1,6 @@
-import ./helpers { SmallRun, SmallTolerance, Timing, model_distance, run, table_of, timed }
+import ./helpers {
+  SmallRun, SmallTolerance, Timing, example_rows, model_distance, model_time, run, table_of, timed,
+}
 
 fn cart() -> Envelope {
   Envelope.new(
@@ -7,8 +9,13 @@ fn cart() -> Envelope {
   )
 }
 
-fn ask(envelope: Envelope, separation: Int) -> Answer {
-  fastest_allowed(envelope, Conditions { separation, reaction_ms: 100, margin: 300 })
+fn ask(envelope: Envelope, separation: Int, approach_speed: MillimetresPerSecond = 0) -> Answer {
+  fastest_allowed(envelope, Conditions {
+    separation,
+    reaction_ms: 100,
+    margin: 300,
+    approach_speed,
+  })
 }
 
 fn cap_at(envelope: Envelope, separation: Int) -> SpeedCap {
@@ -16,9 +23,9 @@ fn cap_at(envelope: Envelope, separation: Int) -> SpeedCap {
   cap
 }
 
-fn refusal_at(envelope: Envelope, separation: Int) -> Refusal {
-  :refused(refusal) = ask(envelope, separation) else panic("expected a refusal")
-  refusal
+fn shortfall_at(envelope: Envelope, separation: Int) -> Shortfall {
+  :refused(:too_close(shortfall)) = ask(envelope, separation) else panic("expected a refusal")
+  shortfall
 }
 
 test "a cap may use up the room exactly, but not a fraction of a millimetre more" {
@@ -33,7 +40,7 @@ test "a cap names the measurement that blocked a faster speed" {
   expect cap_at(cart(), 400).limit() == :too_close(run(500, 200, payload: 80))
   expect cap_at(cart(), 550).limit() == :too_close(run(1000, 600, payload: 80))
   expect cap_at(cart(), 400).conditions()
-    == Conditions { separation: 400, reaction_ms: 100, margin: 300 }
+    == Conditions { separation: 400, reaction_ms: 100, margin: 300, approach_speed: 0 }
 }
 
 test "no separation allows a speed that some payload wasn't measured at" {
@@ -43,9 +50,9 @@ test "no separation allows a speed that some payload wasn't measured at" {
 }
 
 test "a person who is too close gets a refusal that says what's needed" {
-  refusal = refusal_at(cart(), each(Int.min_value(), -1, 0, 299, 300, 301))
-  expect refusal == Refusal { blocked_by: run(500, 200, payload: 80), needed_separation: 302 }
-  expect "{refusal}"
+  shortfall = shortfall_at(cart(), each(Int.min_value(), -1, 0, 299, 300, 301))
+  expect shortfall == Shortfall { blocked_by: run(500, 200, payload: 80), needed_separation: 302 }
+  expect "{Refusal.too_close(shortfall)}"
     == "moving needs 302 mm of separation, given the stop of 200 mm from 500 mm/s with payload 80"
   expect cap_at(cart(), 302).speed() == 2
 }
@@ -54,19 +61,19 @@ test "a refusal names the worst measurement, though at 1 mm/s they all round to 
   light = run(100, 5)
   heavy = run(500, 400, payload: 80)
   envelope = Envelope.new(each([light, heavy], [heavy, light]), tolerance: 0)
-  expect refusal_at(envelope, 300).blocked_by == heavy
+  expect shortfall_at(envelope, 300).blocked_by == heavy
 }
 
 test "where the envelope is still 0, a refusal names the slowest measurement" {
-  refusal = refusal_at(Envelope.new([run(900, 300), run(10, 0)], tolerance: 0), 300)
-  expect refusal.blocked_by == run(10, 0)
+  shortfall = shortfall_at(Envelope.new([run(900, 300), run(10, 0)], tolerance: 0), 300)
+  expect shortfall.blocked_by == run(10, 0)
 }
 
 test "of two rows on the same line, the larger payload is named" {
   light = run(500, 200, payload: -1)
   heavy = run(500, 200, payload: 80)
   envelope = Envelope.new(each([light, heavy], [heavy, light]), tolerance: 0)
-  expect refusal_at(envelope, 300).blocked_by == heavy
+  expect shortfall_at(envelope, 300).blocked_by == heavy
   expect cap_at(envelope, 400).limit() == :too_close(heavy)
 }
 
@@ -74,7 +81,7 @@ test "of two rows on the same line, the slower is named, whatever its payload" {
   slow = run(500, 200)
   fast = run(1000, 400, payload: 80)
   envelope = Envelope.new(each([slow, fast], [fast, slow]), tolerance: 0)
-  expect refusal_at(envelope, 300).blocked_by == slow
+  expect shortfall_at(envelope, 300).blocked_by == slow
   expect cap_at(envelope, 400).limit() == :too_close(slow)
 }
 
@@ -84,7 +91,7 @@ test "of two rows that differ only in time, the longer is named, and no time is 
   envelope = Envelope.new(each([long, short], [short, long]), tolerance: 0)
   expect summary(ask(envelope, 800)) == (713, :too_close(long))
   expect summary(ask(envelope, 5000)) == (1000, :end_of_table(long))
-  expect refusal_at(envelope, 300).blocked_by == long
+  expect shortfall_at(envelope, 300).blocked_by == long
 }
 
 test "a row is shown with its time, if it has one" {
@@ -124,7 +131,8 @@ test "a tolerance doesn't move the end of the table" {
 
 test "a row that counts at a slower speed is named as it was recorded" {
   envelope = Envelope.new([run(500, 100), run(510, 160), run(1000, 520)], tolerance: 10)
-  expect refusal_at(envelope, 300) == Refusal { blocked_by: run(510, 160), needed_separation: 302 }
+  expect shortfall_at(envelope, 300)
+    == Shortfall { blocked_by: run(510, 160), needed_separation: 302 }
   expect summary(ask(envelope, 302)) == (3, :too_close(run(510, 160)))
 }
 
@@ -132,14 +140,68 @@ test "of two rows that a tolerance puts on the same line, the one recorded as sl
   slower = run(505, 200)
   rows = [run(500, 100), slower, run(500, 100, payload: 80), run(510, 200, payload: 80)]
   envelope = Envelope.new(rows, tolerance: 10)
-  expect refusal_at(envelope, 300).blocked_by == slower
+  expect shortfall_at(envelope, 300).blocked_by == slower
   expect cap_at(envelope, 400).limit() == :too_close(slower)
+}
+
+fn ask_example(
+  separation: Int,
+  approach_speed: MillimetresPerSecond,
+  rows: [Measurement] = example_rows,
+) -> Answer {
+  conditions = Conditions { separation, reaction_ms: 120, margin: 500, approach_speed }
+  fastest_allowed(Envelope.new(rows, tolerance: 20), conditions)
+}
+
+test "a cap leaves room for the person's walk while the machine reacts and stops" {
+  heavy = timed(1000, 520, 920, payload: 150)
+  expect summary(ask_example(2000, 1600)) == (620, :too_close(heavy))
+  expect speed_of(ask_example(2000, 2000)) == 500
+  expect speed_of(ask_example(2803, 1600)) == 998
+  expect summary(ask_example(2804, 1600)) == (1000, :end_of_table(heavy))
+}
+
+test "a refusal's needed separation counts the walk too" {
+  blocked_by = timed(500, 160, 520, payload: 150)
+  expect ask_example(each(1000, 1525), 1600) is :refused(refusal)
+    and refusal == :too_close(Shortfall { blocked_by, needed_separation: 1526 })
+  expect speed_of(ask_example(1526, 1600)) == 3
+  expect summary(ask_example(1000, 0)) == (833, :too_close(timed(1000, 520, 920, payload: 150)))
+}
+
+test "the fractions of the reaction distance and of the walk are added before they're rounded" {
+  // 0.1 mm to react, 1 to stop and 0.5 of walking.
+  envelope = Envelope.new([timed(1000, 1000, 400)], tolerance: 0)
+  conditions = Conditions { separation: 2, reaction_ms: 100, margin: 0, approach_speed: 1 }
+  expect speed_of(fastest_allowed(envelope, conditions)) == 1
+}
+
+test "a table that lacks a time only gives caps for a person who stands still" {
+  lacking = run(500, 160, payload: 150)
+  rows = [example_rows[0], run(1000, 340), lacking, example_rows[3]]
+  expect Envelope.new(rows, tolerance: 20).stopping_time(500) is none
+  expect speed_of(ask_example(1000, 0, rows)) == 833
+
+  :refused(refusal) =
+    ask_example(each(0, 1_000_000, Int.max_value()), 1, rows) else panic("expected a refusal")
+  expect refusal == :missing_time(lacking)
+  expect "{refusal}" == "moving near an approaching person needs a time for the stop of {lacking}"
+}
+
+test "of the rows that lack a time, the slowest is named, then the larger payload and longer stop" {
+  (named, other) = each(
+    (run(0, 0), run(500, 160, payload: 150)),
+    (run(500, 100, payload: 150), run(500, 160)),
+    (run(500, 161), run(500, 160)),
+  )
+  rows = example_rows + each([named, other], [other, named])
+  expect ask_example(5000, 1600, rows) is :refused(:missing_time(lacking)) and lacking == named
 }
 
 test "README.md's example gets its cap" {
   heavy = [run(500, 160, payload: 150), run(1000, 520, payload: 150)]
   envelope = Envelope.new([run(500, 110), run(1000, 340)] + heavy, tolerance: 20)
-  conditions = Conditions { separation: 1000, reaction_ms: 120, margin: 500 }
+  conditions = Conditions { separation: 1000, reaction_ms: 120, margin: 500, approach_speed: 0 }
   expect fastest_allowed(envelope, conditions) is :granted(cap) and cap.speed() == 833
 }
 
@@ -157,8 +219,26 @@ test "a drive with its own envelope can catch a cap from a made-up table" {
 test "the largest values don't overflow" {
   most = 1_000_000_000
   envelope = Envelope.new([run(most, most)], tolerance: each(0, most))
-  conditions = Conditions { separation: Int.max_value(), reaction_ms: most, margin: most }
+  conditions = Conditions {
+    separation: Int.max_value(),
+    reaction_ms: most,
+    margin: most,
+    approach_speed: 0,
+  }
+
   expect fastest_allowed(envelope, conditions) is :granted(cap) and cap.speed() == most
+}
+
+test "the largest walk doesn't overflow" {
+  most = 1_000_000_000
+  envelope = Envelope.new([timed(most, most, most)], tolerance: each(0, most))
+  conditions = Conditions { separation: 0, reaction_ms: most, margin: most, approach_speed: most }
+  expect fastest_allowed(envelope, conditions) is :refused(:too_close(shortfall))
+    and shortfall.needed_separation == 2_000_001_001_000_001
+  expect speed_of(fastest_allowed(envelope, Conditions {
+    ..conditions,
+    separation: Int.max_value(),
+  })) == most
 }
 
 data SmallConditions { separation: Int, reaction_ms: Int, margin: Int }
@@ -169,18 +249,26 @@ test "the answer matches a model that tries every speed" (
   timing: Timing,
   tolerance: SmallTolerance,
   small: SmallConditions,
+  walking: u8,
 ) {
   SmallConditions { separation, reaction_ms, margin } = small
+  approach_speed = each(0, Int(walking))
   measurements = table_of(runs, timing)
   envelope = Envelope.new(measurements, tolerance) catch _ { return }
 
   var expected = 0
   for speed in 1..=41 {
     distance = model_distance(measurements, tolerance, speed) else continue
-    if speed * reaction_ms <= 1000 * (separation - margin - distance) { expected = speed }
+    var micrometres = speed * reaction_ms
+    if approach_speed > 0 {
+      time = model_time(measurements, tolerance, speed) else continue
+      micrometres += approach_speed * (reaction_ms + time)
+    }
+
+    if micrometres <= 1000 * (separation - margin - distance) { expected = speed }
   }
 
-  match fastest_allowed(envelope, Conditions { separation, reaction_ms, margin }) {
+  match fastest_allowed(envelope, Conditions { separation, reaction_ms, margin, approach_speed }) {
     :granted(cap) => expect expected > 0 and cap.speed() == expected
     :refused(_) => expect expected == 0
   }
@@ -195,7 +283,8 @@ test "the named measurement sets the envelope at the speed that was blocked" (
   measurements = table_of(runs, timing)
   envelope = Envelope.new(measurements, tolerance) catch _ { return }
   (named, speed) = match ask(envelope, 300 + Int(separation)) {
-    :refused(refusal) => (refusal.blocked_by, 1)
+    :refused(:too_close(shortfall)) => (shortfall.blocked_by, 1)
+    :refused(:missing_time(_)) => panic("a person who stands still needs no times")
     :granted(cap) => {
       :too_close(named) = cap.limit() else return
       (named, cap.speed() + 1)
@@ -230,19 +319,39 @@ test "a larger tolerance never yields a higher cap" (
   tolerance: SmallTolerance,
   extra: SmallTolerance,
   separation: u8,
+  walking: u8,
 ) {
   narrow = Envelope.new(table_of(runs, timing), tolerance) catch _ { return }
   wide = Envelope.new(table_of(runs, timing), tolerance + extra)
   expect wide.last == narrow.last
-  expect summary(ask(wide, 300 + Int(separation))).0
-    <= summary(ask(narrow, 300 + Int(separation))).0
+  approach_speed = each(0, Int(walking))
+  expect speed_of(ask(wide, 300 + Int(separation), approach_speed))
+    <= speed_of(ask(narrow, 300 + Int(separation), approach_speed))
+}
+
+test "a faster person never yields a higher cap" (
+  runs: List<SmallRun>,
+  timing: Timing,
+  tolerance: SmallTolerance,
+  separation: u8,
+  approach_speed: u8,
+  extra: u8,
+) {
+  envelope = Envelope.new(table_of(runs, timing), tolerance) catch _ { return }
+  expect speed_of(ask(envelope, 300 + Int(separation), Int(approach_speed) + extra))
+    <= speed_of(ask(envelope, 300 + Int(separation), approach_speed))
+}
+
+fn speed_of(answer: Answer) -> Int {
+  if answer is :granted(cap) { cap.speed() } else { 0 }
 }
 
 // Caps are sealed, so they can't be compared themselves.
 fn summary(answer: Answer) -> (Int, Limit) {
   match answer {
     :granted(cap) => (cap.speed(), cap.limit())
-    :refused(refusal) => (0, :too_close(refusal.blocked_by))
+    :refused(:too_close(shortfall)) => (0, :too_close(shortfall.blocked_by))
+    :refused(:missing_time(_)) => panic("expected a table with the times that are needed")
   }
 }
 

@@ -20,7 +20,12 @@ const trials: List<Measurement> = [
 
 fn on_reading(envelope: Envelope, separation: Int) {
   Console.print("person at {separation} mm")
-  match fastest_allowed(envelope, Conditions { separation, reaction_ms: 120, margin: 500 }) {
+  match fastest_allowed(envelope, Conditions {
+    separation,
+    reaction_ms: 120,
+    margin: 500,
+    approach_speed: 0,
+  }) {
     :granted(cap) => Drive.limit_to(cap)
     :refused(refusal) => {
       Drive.stop()

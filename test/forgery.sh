@@ -19,7 +19,7 @@ import acme/speedcap { Conditions, Envelope, Measurement, SpeedCap, fastest_allo
 $1
 fn main() {
   var envelope = Envelope.new([Measurement { speed: 500, payload: 0, distance: 100 }], tolerance: 0)
-  conditions = Conditions { separation: 400, reaction_ms: 100, margin: 300 }
+  conditions = Conditions { separation: 400, reaction_ms: 100, margin: 300, approach_speed: 0 }
   :granted(cap) = fastest_allowed(envelope, conditions) else return
   var held = cap
   $2
@@ -39,6 +39,9 @@ test "$(./motion)" = 330
 
 # Loading a table without choosing a tolerance.
 rejected arg-count '' 'envelope = Envelope.new(envelope.measurements)'
+
+# Asking without saying how fast the person may approach.
+rejected missing-field '' '_ = Conditions { separation: 400, reaction_ms: 100, margin: 300 }'
 
 # Building or altering a cap.
 rejected private-field '' 'held = SpeedCap {}'

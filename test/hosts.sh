@@ -43,7 +43,8 @@ export fn Cart.new(rows: [Measurement], tolerance: MillimetresPerSecond) -> Cart
 export fn Cart.describe(self, conditions: Conditions) -> Text {
   match fastest_allowed(@envelope, conditions) {
     :granted(cap) => "at most {cap.speed()} mm/s"
-    :refused(refusal) => "stop until {refusal.needed_separation} mm"
+    :refused(:too_close(shortfall)) => "stop until {shortfall.needed_separation} mm"
+    :refused(:missing_time(run)) => "stop, and time the run from {run.speed} mm/s"
   }
 }
 END
@@ -54,14 +55,14 @@ python3 - <<'END'
 from stet_cart import Cart, Conditions, Measurement, TableError
 
 with Cart([Measurement(speed=500, payload=0, distance=100)], 0) as cart:
-    assert cart.describe(Conditions(separation=400, reaction_ms=100, margin=300)) == "at most 330 mm/s"
-    assert cart.describe(Conditions(separation=300, reaction_ms=100, margin=300)) == "stop until 302 mm"
+    assert cart.describe(Conditions(separation=400, reaction_ms=100, margin=300, approach_speed=0)) == "at most 330 mm/s"
+    assert cart.describe(Conditions(separation=300, reaction_ms=100, margin=300, approach_speed=0)) == "stop until 302 mm"
 
 # At 712 mm/s it takes 71.2 mm to react, and 428 to stop on the line to 600 mm at 999.
 short = Measurement(speed=999, payload=0, distance=400)
 long = Measurement(speed=1000, payload=0, distance=600)
 with Cart([short, long], 20) as cart:
-    assert cart.describe(Conditions(separation=800, reaction_ms=100, margin=300)) == "at most 712 mm/s"
+    assert cart.describe(Conditions(separation=800, reaction_ms=100, margin=300, approach_speed=0)) == "at most 712 mm/s"
 
 try:
     Cart([Measurement(speed=0, payload=80, distance=0)], 0)

@@ -17,7 +17,13 @@ fn main() -> u8 {
   for step in 1..=100 {
     // A second to react doubles the distance.
     speed = step * 9_999_999
-    conditions = Conditions { separation: 2 * speed + 500, reaction_ms: 1000, margin: 500 }
+    conditions = Conditions {
+      separation: 2 * speed + 500,
+      reaction_ms: 1000,
+      margin: 500,
+      approach_speed: 0,
+    }
+
     if not (fastest_allowed(envelope, conditions) is :granted(cap) and cap.speed() == speed) {
       Log.line("expected a cap of {speed} mm/s")
       return 1
