@@ -10,7 +10,8 @@ import ./curves {
 import ./envelope { highest_is_blocking, is_last, reaches }
 import ./ramp { Ramp, above_ramp_covers_line }
 import ./speedcap {
-  Conditions, Envelope, Measurement, MillimetresPerSecond, fastest_allowed, slower_passes_too,
+  BlockingRows, Conditions, Envelope, Measurement, MillimetresPerSecond, fastest_allowed,
+  slower_passes_too,
 }
 
 // The envelope is the first whole millimetre that's on or above every payload's curve.
@@ -334,26 +335,42 @@ pub proof fn a_cap_names_its_limit(envelope: Envelope, conditions: Conditions) {
   claim if fastest_allowed(envelope, conditions) is :granted(cap) {
     match cap.limit() {
       :end_of_table(run) => run.speed == cap.speed() and is_last(run, envelope.measurements)
-      :too_close(run) => envelope.measurements.has(run)
+      :too_close(rows) => envelope.measurements.has(rows.for_distance)
         and envelope.stopping_distance(cap.speed() + 1) is some(distance)
-        and run.distance >= distance
+        and rows.for_distance.distance >= distance
     }
   }
 }
 
-// The row that's named is the one whose line is highest at the first speed that didn't pass.
+// The rows that are named are those whose lines are highest at the first speed that didn't pass.
 pub proof fn the_blocking_row_is_named(envelope: Envelope, conditions: Conditions) {
   claim match fastest_allowed(envelope, conditions) {
-    :granted(cap) => if cap.limit() is :too_close(run) {
-      is_blocking(:distance, run, envelope.measurements, envelope.tolerance, cap.speed() + 1)
+    :granted(cap) => if cap.limit() is :too_close(rows) {
+      are_blocking(rows, envelope, conditions, cap.speed() + 1)
     }
-    :refused(:too_close(shortfall)) =>
-      is_blocking(:distance, shortfall.blocked_by, envelope.measurements, envelope.tolerance, 1)
+    :refused(:too_close(shortfall)) => are_blocking(shortfall.blocked_by, envelope, conditions, 1)
     :refused(:missing_time(run)) => is_first_untimed(run, envelope.measurements)
   }
 
   speed = fastest_allowed(envelope, conditions).allowed_speed()
-  if speed < envelope.last.speed { highest_is_blocking(:distance, envelope, speed + 1) }
+  if speed < envelope.last.speed {
+    highest_is_blocking(:distance, envelope, speed + 1)
+    if envelope.knows(:time) { highest_is_blocking(:time, envelope, speed + 1) }
+  }
+}
+
+// A row is named for time just when the person is moving.
+spec fn are_blocking(
+  named: BlockingRows,
+  envelope: Envelope,
+  conditions: Conditions,
+  speed: Int,
+) -> Bool {
+  is_blocking(:distance, named.for_distance, envelope.measurements, envelope.tolerance, speed)
+    and (named.for_time is not none) == (conditions.approach_speed > 0)
+    and if named.for_time is some(run) {
+      is_blocking(:time, run, envelope.measurements, envelope.tolerance, speed)
+    }
 }
 
 // A refusal names a row of the table, and exactly the separation from which caps are granted.
@@ -363,7 +380,7 @@ pub proof fn a_refusal_says_what_is_needed(
   separation: Int,
 ) {
   claim if fastest_allowed(envelope, conditions) is :refused(:too_close(shortfall)) {
-    envelope.measurements.has(shortfall.blocked_by)
+    envelope.measurements.has(shortfall.blocked_by.for_distance)
       and (fastest_allowed(envelope, Conditions { ..conditions, separation }) is :granted(_))
         == (separation >= shortfall.needed_separation)
   }

@@ -39,7 +39,7 @@ pub type Refusal =
   | missing_time(Measurement)
 
 pub data Shortfall {
-  blocked_by: Measurement,
+  blocked_by: BlockingRows,
   // The least separation, in millimetres, at which a cap would be granted.
   needed_separation: Int,
 }
@@ -48,23 +48,37 @@ Refusal is Shown {
   fn text(self) -> Text {
     match self {
       :too_close(Shortfall { blocked_by, needed_separation }) =>
-        "moving needs {needed_separation} mm of separation, given the stop of {blocked_by}"
+        "moving needs {needed_separation} mm of separation, given {blocked_by}"
       :missing_time(run) => "moving near an approaching person needs a time for the stop of {run}"
     }
   }
 }
 
+// The measurements that set the stop at the first speed that didn't pass. They may be the same row.
+pub data BlockingRows {
+  for_distance: Measurement,
+  // It's none at an approach speed of 0, where the stopping time doesn't count.
+  for_time: Measurement?,
+}
+
+BlockingRows is Shown {
+  fn text(self) -> Text {
+    run = @for_time else return "the stop of {@for_distance}"
+    "the stop of {@for_distance} for distance, and of {run} for time"
+  }
+}
+
 // Why a cap isn't 1 mm/s higher.
 pub type Limit =
-  // That speed's stop wouldn't fit, and this measurement sets the envelope there.
-  | too_close(Measurement)
+  // That speed's stop wouldn't fit.
+  | too_close(BlockingRows)
   // This is the fastest run that was measured with its payload.
   | end_of_table(Measurement)
 
 Limit is Shown {
   fn text(self) -> Text {
     match self {
-      :too_close(run) => "a faster stop wouldn't fit, given the stop of {run}"
+      :too_close(rows) => "a faster stop wouldn't fit, given {rows}"
       :end_of_table(run) => "nothing faster was measured than the stop of {run}"
     }
   }
@@ -113,7 +127,7 @@ pub fn fastest_allowed(envelope: Envelope, conditions: Conditions) -> Answer {
   speed = search(envelope, conditions)
   if speed == 0 {
     return :refused(:too_close(Shortfall {
-      blocked_by: envelope.highest_at(:distance, 1).run,
+      blocked_by: blocking_rows(envelope, conditions, 1),
       needed_separation: separation_for(envelope, conditions, 1),
     }))
   }
@@ -121,7 +135,7 @@ pub fn fastest_allowed(envelope: Envelope, conditions: Conditions) -> Answer {
   limit: Limit = if speed == envelope.last.speed {
     :end_of_table(envelope.last)
   } else {
-    :too_close(envelope.highest_at(:distance, speed + 1).run)
+    :too_close(blocking_rows(envelope, conditions, speed + 1))
   }
 
   :granted(SpeedCap {
@@ -174,6 +188,23 @@ fn separation_for(envelope: Envelope, conditions: Conditions, speed: Millimetres
 
   stopping_distance = envelope.highest_at(:distance, speed).amount_at(speed)
   micrometres.ceil_div(1000) + stopping_distance + conditions.margin
+}
+
+fn blocking_rows(
+  envelope: Envelope,
+  conditions: Conditions,
+  speed: MillimetresPerSecond,
+) -> BlockingRows {
+  proved require has_needed_times(envelope, conditions)
+
+  BlockingRows {
+    for_distance: envelope.highest_at(:distance, speed).run,
+    for_time: if conditions.approach_speed > 0 {
+      envelope.highest_at(:time, speed).run
+    } else {
+      none
+    },
+  }
 }
 
 spec fn has_needed_times(envelope: Envelope, conditions: Conditions) -> Bool {

@@ -28,6 +28,10 @@ fn shortfall_at(envelope: Envelope, separation: Int) -> Shortfall {
   shortfall
 }
 
+fn naming(for_distance: Measurement, for_time: Measurement? = none) -> BlockingRows {
+  BlockingRows { for_distance, for_time }
+}
+
 test "a cap may use up the room exactly, but not a fraction of a millimetre more" {
   // 50 mm to react, 200 to stop and 300 of margin.
   expect cap_at(cart(), 550).speed() == 500
@@ -37,8 +41,8 @@ test "a cap may use up the room exactly, but not a fraction of a millimetre more
 }
 
 test "a cap names the measurement that blocked a faster speed" {
-  expect cap_at(cart(), 400).limit() == :too_close(run(500, 200, payload: 80))
-  expect cap_at(cart(), 550).limit() == :too_close(run(1000, 600, payload: 80))
+  expect cap_at(cart(), 400).limit() == :too_close(naming(run(500, 200, payload: 80)))
+  expect cap_at(cart(), 550).limit() == :too_close(naming(run(1000, 600, payload: 80)))
   expect cap_at(cart(), 400).conditions()
     == Conditions { separation: 400, reaction_ms: 100, margin: 300, approach_speed: 0 }
 }
@@ -51,7 +55,8 @@ test "no separation allows a speed that some payload wasn't measured at" {
 
 test "a person who is too close gets a refusal that says what's needed" {
   shortfall = shortfall_at(cart(), each(Int.min_value(), -1, 0, 299, 300, 301))
-  expect shortfall == Shortfall { blocked_by: run(500, 200, payload: 80), needed_separation: 302 }
+  expect shortfall
+    == Shortfall { blocked_by: naming(run(500, 200, payload: 80)), needed_separation: 302 }
   expect "{Refusal.too_close(shortfall)}"
     == "moving needs 302 mm of separation, given the stop of 200 mm from 500 mm/s with payload 80"
   expect cap_at(cart(), 302).speed() == 2
@@ -61,37 +66,37 @@ test "a refusal names the worst measurement, though at 1 mm/s they all round to 
   light = run(100, 5)
   heavy = run(500, 400, payload: 80)
   envelope = Envelope.new(each([light, heavy], [heavy, light]), tolerance: 0)
-  expect shortfall_at(envelope, 300).blocked_by == heavy
+  expect shortfall_at(envelope, 300).blocked_by == naming(heavy)
 }
 
 test "where the envelope is still 0, a refusal names the slowest measurement" {
   shortfall = shortfall_at(Envelope.new([run(900, 300), run(10, 0)], tolerance: 0), 300)
-  expect shortfall.blocked_by == run(10, 0)
+  expect shortfall.blocked_by == naming(run(10, 0))
 }
 
 test "of two rows on the same line, the larger payload is named" {
   light = run(500, 200, payload: -1)
   heavy = run(500, 200, payload: 80)
   envelope = Envelope.new(each([light, heavy], [heavy, light]), tolerance: 0)
-  expect shortfall_at(envelope, 300).blocked_by == heavy
-  expect cap_at(envelope, 400).limit() == :too_close(heavy)
+  expect shortfall_at(envelope, 300).blocked_by == naming(heavy)
+  expect cap_at(envelope, 400).limit() == :too_close(naming(heavy))
 }
 
 test "of two rows on the same line, the slower is named, whatever its payload" {
   slow = run(500, 200)
   fast = run(1000, 400, payload: 80)
   envelope = Envelope.new(each([slow, fast], [fast, slow]), tolerance: 0)
-  expect shortfall_at(envelope, 300).blocked_by == slow
-  expect cap_at(envelope, 400).limit() == :too_close(slow)
+  expect shortfall_at(envelope, 300).blocked_by == naming(slow)
+  expect cap_at(envelope, 400).limit() == :too_close(naming(slow))
 }
 
 test "of two rows that differ only in time, the longer is named, and no time is shortest" {
   (long, short) =
     each((timed(1000, 600, 900), timed(1000, 600, 700)), (timed(1000, 600, 0), run(1000, 600)))
   envelope = Envelope.new(each([long, short], [short, long]), tolerance: 0)
-  expect summary(ask(envelope, 800)) == (713, :too_close(long))
+  expect summary(ask(envelope, 800)) == (713, :too_close(naming(long)))
   expect summary(ask(envelope, 5000)) == (1000, :end_of_table(long))
-  expect shortfall_at(envelope, 300).blocked_by == long
+  expect shortfall_at(envelope, 300).blocked_by == naming(long)
 }
 
 test "a row is shown with its time, if it has one" {
@@ -106,7 +111,7 @@ fn repeats(slower: MillimetresPerSecond, tolerance: MillimetresPerSecond) -> Env
 
 test "a short stop doesn't hide a long one from within the tolerance" {
   envelope = repeats(999, tolerance: each(1, 20))
-  expect summary(ask(envelope, 800)) == (794, :too_close(run(1000, 600)))
+  expect summary(ask(envelope, 800)) == (794, :too_close(naming(run(1000, 600))))
   expect envelope.stopping_distance(999) == 600
 }
 
@@ -132,16 +137,16 @@ test "a tolerance doesn't move the end of the table" {
 test "a row that counts at a slower speed is named as it was recorded" {
   envelope = Envelope.new([run(500, 100), run(510, 160), run(1000, 520)], tolerance: 10)
   expect shortfall_at(envelope, 300)
-    == Shortfall { blocked_by: run(510, 160), needed_separation: 302 }
-  expect summary(ask(envelope, 302)) == (3, :too_close(run(510, 160)))
+    == Shortfall { blocked_by: naming(run(510, 160)), needed_separation: 302 }
+  expect summary(ask(envelope, 302)) == (3, :too_close(naming(run(510, 160))))
 }
 
 test "of two rows that a tolerance puts on the same line, the one recorded as slower is named" {
   slower = run(505, 200)
   rows = [run(500, 100), slower, run(500, 100, payload: 80), run(510, 200, payload: 80)]
   envelope = Envelope.new(rows, tolerance: 10)
-  expect shortfall_at(envelope, 300).blocked_by == slower
-  expect cap_at(envelope, 400).limit() == :too_close(slower)
+  expect shortfall_at(envelope, 300).blocked_by == naming(slower)
+  expect cap_at(envelope, 400).limit() == :too_close(naming(slower))
 }
 
 fn ask_example(
@@ -155,18 +160,67 @@ fn ask_example(
 
 test "a cap leaves room for the person's walk while the machine reacts and stops" {
   heavy = timed(1000, 520, 920, payload: 150)
-  expect summary(ask_example(2000, 1600)) == (620, :too_close(heavy))
+  expect summary(ask_example(2000, 1600)) == (620, :too_close(naming(heavy, for_time: heavy)))
   expect speed_of(ask_example(2000, 2000)) == 500
   expect speed_of(ask_example(2803, 1600)) == 998
   expect summary(ask_example(2804, 1600)) == (1000, :end_of_table(heavy))
 }
 
 test "a refusal's needed separation counts the walk too" {
-  blocked_by = timed(500, 160, 520, payload: 150)
+  slow = timed(500, 160, 520, payload: 150)
+  blocked_by = naming(slow, for_time: slow)
   expect ask_example(each(1000, 1525), 1600) is :refused(refusal)
     and refusal == :too_close(Shortfall { blocked_by, needed_separation: 1526 })
   expect speed_of(ask_example(1526, 1600)) == 3
-  expect summary(ask_example(1000, 0)) == (833, :too_close(timed(1000, 520, 920, payload: 150)))
+  expect summary(ask_example(1000, 0))
+    == (833, :too_close(naming(timed(1000, 520, 920, payload: 150))))
+}
+
+test "the longest stop and the longest time needn't come from one row or payload" {
+  far = timed(1000, 600, 700)
+  long = timed(1000, 500, 1000, payload: 150)
+  envelope = Envelope.new([far, long], tolerance: 0)
+  expect summary(ask(envelope, 2410, 1600)) == (500, :too_close(naming(far, for_time: long)))
+
+  both = "the stop of 600 mm in 700 ms from 1000 mm/s with payload 0 for distance, "
+    + "and of 500 mm in 1000 ms from 1000 mm/s with payload 150 for time"
+  expect ask(envelope, 2410, 1600) is :granted(cap)
+    and "{cap.limit()}" == "a faster stop wouldn't fit, given {both}"
+  expect ask(envelope, 0, 1600) is :refused(refusal)
+    and "{refusal}" == "moving needs 2062 mm of separation, given {both}"
+}
+
+test "a tolerance applies to times as it does to distances" {
+  rows = [timed(500, 160, 500), timed(980, 500, 700), timed(1000, 500, 900)]
+  (tolerance, speed) = each((20, 840), (19, 981))
+  expect summary(ask(Envelope.new(rows, tolerance), 2200, 1600))
+    == (speed, :too_close(naming(rows[1], for_time: rows[2])))
+}
+
+test "of equal times, the slower row is named, then the larger payload and the longer stop" {
+  (named, other) = each(
+    (timed(0, 0, 520), timed(500, 160, 520, payload: 150)),
+    (timed(500, 100, 520, payload: 150), timed(500, 160, 520)),
+    (timed(500, 161, 520), timed(500, 160, 520)),
+  )
+
+  // The last row keeps payload 0 from having been measured only at rest.
+  envelope = Envelope.new(each([named, other], [other, named]) + [timed(500, 1, 1)], tolerance: 0)
+  expect ask(envelope, 0, 1600) is :refused(:too_close(shortfall))
+    and shortfall.blocked_by.for_time == named
+}
+
+test "the row for time is chosen before rounding" {
+  // At 101 mm/s both lines round up to 501 ms.
+  steep = timed(1000, 300, 1000)
+  rows = [
+    timed(100, 0, 500),
+    steep,
+    timed(100, 0, 500, payload: 80),
+    timed(900, 0, 600, payload: 80),
+  ]
+  expect summary(ask(Envelope.new(rows, tolerance: 0), 1270, 1600))
+    == (100, :too_close(naming(steep, for_time: steep)))
 }
 
 test "the fractions of the reaction distance and of the walk are added before they're rounded" {
@@ -283,11 +337,11 @@ test "the named measurement sets the envelope at the speed that was blocked" (
   measurements = table_of(runs, timing)
   envelope = Envelope.new(measurements, tolerance) catch _ { return }
   (named, speed) = match ask(envelope, 300 + Int(separation)) {
-    :refused(:too_close(shortfall)) => (shortfall.blocked_by, 1)
+    :refused(:too_close(shortfall)) => (shortfall.blocked_by.for_distance, 1)
     :refused(:missing_time(_)) => panic("a person who stands still needs no times")
     :granted(cap) => {
-      :too_close(named) = cap.limit() else return
-      (named, cap.speed() + 1)
+      :too_close(rows) = cap.limit() else return
+      (rows.for_distance, cap.speed() + 1)
     }
   }
 
@@ -304,13 +358,19 @@ test "the order of the rows changes no answer" (
   timing: Timing,
   tolerance: SmallTolerance,
   separation: u8,
+  walking: u8,
 ) {
   measurements = table_of(runs, timing)
   forward = Envelope.new(measurements, tolerance) catch _ { return }
   backward = Envelope.new(measurements.reversed(), tolerance)
   expect forward.last == backward.last
-  expect summary(ask(forward, 300 + Int(separation)))
-    == summary(ask(backward, 300 + Int(separation)))
+  approach_speed = each(0, Int(walking))
+  answer = ask(forward, 300 + Int(separation), approach_speed)
+  again = ask(backward, 300 + Int(separation), approach_speed)
+  match answer {
+    :granted(_) => expect summary(again) == summary(answer)
+    :refused(refusal) => expect again is :refused(other) and other == refusal
+  }
 }
 
 test "a larger tolerance never yields a higher cap" (
@@ -378,5 +438,32 @@ test "a machine that brakes steadily stops in time, at speeds that nobody measur
     deceleration = 2000 - 4 * each.payload
     travelled = 2 * deceleration * cap.speed() * (100 + 80) + 1000 * cap.speed() * cap.speed()
     expect travelled <= 2000 * deceleration * (Int(separation) - 300)
+  }
+}
+
+// The same machine's time to stop.
+fn real_time(speed: Int, payload: Int) -> Int { 80 + (1000 * speed).ceil_div(2000 - 4 * payload) }
+
+test "a machine that brakes steadily has stopped before a walking person reaches the margin" (
+  trials: List<Trial>,
+  tolerance: u8,
+  separation: u16,
+  pace: u8,
+) {
+  measurements = trials.map(trial => {
+    payload = 150 * trial.payload
+    timed(trial.speed, real_stop(trial.speed, payload), real_time(trial.speed, payload), payload)
+  })
+
+  envelope = Envelope.new(measurements, tolerance) catch _ { return }
+  approach_speed = 10 * Int(pace)
+  room = Int(separation) / 8
+  :granted(cap) = ask(envelope, 300 + room, approach_speed) else return
+  for each in measurements {
+    // In exact arithmetic, with both sides multiplied by 2000 times the deceleration.
+    deceleration = 2000 - 4 * each.payload
+    before_braking = 2 * deceleration * (cap.speed() + approach_speed) * (100 + 80)
+    while_braking = 1000 * cap.speed() * cap.speed() + 2000 * approach_speed * cap.speed()
+    expect before_braking + while_braking <= 2000 * deceleration * room
   }
 }
