@@ -64,6 +64,21 @@ long = Measurement(speed=1000, payload=0, distance=600)
 with Cart([short, long], 20) as cart:
     assert cart.describe(Conditions(separation=800, reaction_ms=100, margin=300, approach_speed=0)) == "at most 712 mm/s"
 
+# A walking person adds 1.6 mm for each of the 100 ms to react and the 400 to stop.
+timed = Measurement(speed=500, payload=0, distance=100, time=400)
+walking = Conditions(separation=1200, reaction_ms=100, margin=300, approach_speed=1600)
+with Cart([timed], 0) as cart:
+    assert cart.describe(walking) == "at most 330 mm/s"
+with Cart([timed, short], 0) as cart:
+    assert cart.describe(walking) == "stop, and time the run from 999 mm/s"
+
+try:
+    Conditions(separation=1200, reaction_ms=100, margin=300)
+except TypeError:
+    pass
+else:
+    raise AssertionError("conditions without an approach speed were accepted")
+
 try:
     Cart([Measurement(speed=0, payload=80, distance=0)], 0)
 except TableError as error:

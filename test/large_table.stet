@@ -1,37 +1,47 @@
 // Runs a table far larger than anyone would measure by hand, up to the highest speed.
 
-import speedcap { Conditions, Envelope, Measurement, fastest_allowed }
+import speedcap { Conditions, Envelope, Measurement, MillimetresPerSecond, fastest_allowed }
 
 const rows = 10_000
 
 fn main() -> u8 {
   // Each of ten payloads has a row every kilometre a second. The last stops in 1 mm for each mm/s.
-  measurements = List.filled_by(rows, row => {
+  untimed = List.filled_by(rows, row => {
     speed = (row / 10 + 1) * 1_000_000
     Measurement { speed, payload: row % 10, distance: speed / (10 - row % 10) }
   })
 
+  // The first payload takes longest, at 1 ms for each mm/s.
+  timed = untimed.map(run => Measurement { ..run, time: run.speed / (1 + run.payload) })
+  if gives_caps(untimed, approach_speed: 0) and gives_caps(timed, approach_speed: 1000) {
+    0
+  } else {
+    1
+  }
+}
+
+fn gives_caps(measurements: [Measurement], approach_speed: MillimetresPerSecond) -> Bool {
   started = Clock.monotonic()
   envelope = Envelope.new(measurements, tolerance: 0)
   loaded = Clock.monotonic()
   for step in 1..=100 {
     // A second to react doubles the distance.
     speed = step * 9_999_999
+    walked = approach_speed * (1000 + speed) / 1000
     conditions = Conditions {
-      separation: 2 * speed + 500,
+      separation: 2 * speed + walked + 500,
       reaction_ms: 1000,
       margin: 500,
-      approach_speed: 0,
+      approach_speed,
     }
 
     if not (fastest_allowed(envelope, conditions) is :granted(cap) and cap.speed() == speed) {
       Log.line("expected a cap of {speed} mm/s")
-      return 1
+      return false
     }
   }
 
-  Console.print(
-    "{rows} rows: {loaded - started} to load, {(Clock.monotonic() - loaded) / 100} a check"
-  )
-  0
+  Console.print("{rows} rows, for a person at {approach_speed} mm/s:")
+  Console.print("  {loaded - started} to load, {(Clock.monotonic() - loaded) / 100} a check")
+  true
 }
