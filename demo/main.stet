@@ -10,22 +10,27 @@ port Drive {
 
 // The empty cart was measured up to 2000 mm/s, but the loaded one only up to 1500.
 const trials: List<Measurement> = [
-  Measurement { speed: 500, payload: 0, distance: 110 },
-  Measurement { speed: 1000, payload: 0, distance: 340 },
-  Measurement { speed: 2000, payload: 0, distance: 1180 },
-  Measurement { speed: 500, payload: 150, distance: 160 },
-  Measurement { speed: 1000, payload: 150, distance: 520 },
-  Measurement { speed: 1500, payload: 150, distance: 1090 },
+  Measurement { speed: 500, payload: 0, distance: 110, time: 340 },
+  Measurement { speed: 1000, payload: 0, distance: 340, time: 580 },
+  Measurement { speed: 2000, payload: 0, distance: 1180, time: 1100 },
+  Measurement { speed: 500, payload: 150, distance: 160, time: 520 },
+  Measurement { speed: 1000, payload: 150, distance: 520, time: 920 },
+  Measurement { speed: 1500, payload: 150, distance: 1090, time: 1340 },
 ]
+
+// In mm/s.
+const walking_speed = 1600
 
 fn on_reading(envelope: Envelope, separation: Int) {
   Console.print("person at {separation} mm")
-  match fastest_allowed(envelope, Conditions {
+  conditions = Conditions {
     separation,
     reaction_ms: 120,
     margin: 500,
-    approach_speed: 0,
-  }) {
+    approach_speed: walking_speed,
+  }
+
+  match fastest_allowed(envelope, conditions) {
     :granted(cap) => Drive.limit_to(cap)
     :refused(refusal) => {
       Drive.stop()
@@ -48,6 +53,6 @@ PrintedDrive is Drive {
 fn main() {
   envelope = Envelope.new(trials, tolerance: 20)
   with Drive = PrintedDrive {} {
-    for separation in [4000, 1400, 650, 450] { on_reading(envelope, separation) }
+    for separation in [5000, 3400, 1650, 1000] { on_reading(envelope, separation) }
   }
 }
