@@ -3,9 +3,10 @@
 
 must be proved
 
-import ./curves { clears_curve_to, is_blocking, is_named_before, line_height, same_runs_same_curve }
+import ./curves { is_blocking, is_named_before, line_height }
 import ./envelope { highest_is_blocking, is_last }
-import ./proved { is_the_highest_curve }
+import ./measurement { Quantity }
+import ./proved { is_never_higher }
 import ./speedcap { Conditions, Envelope, Measurement, MillimetresPerSecond, fastest_allowed }
 
 spec fn same_rows(a: [Measurement], b: [Measurement]) -> Bool {
@@ -39,12 +40,15 @@ pub proof fn same_envelope(a: Envelope, b: Envelope, speed: MillimetresPerSecond
   require same_rows(a.measurements, b.measurements), a.tolerance == b.tolerance
 
   claim a.stopping_distance(speed) == b.stopping_distance(speed)
+  claim a.stopping_time(speed) == b.stopping_time(speed)
 
   same_end(a, b)
 
   // Neither is higher than the other.
-  is_never_higher(a, b, speed)
-  is_never_higher(b, a, speed)
+  is_never_higher(:distance, a, b, speed)
+  is_never_higher(:distance, b, a, speed)
+  is_never_higher(:time, a, b, speed)
+  is_never_higher(:time, b, a, speed)
 }
 
 pub proof fn same_answer(a: Envelope, b: Envelope, conditions: Conditions) {
@@ -67,19 +71,34 @@ pub proof fn same_answer(a: Envelope, b: Envelope, conditions: Conditions) {
   prove speed == other_speed
   if speed < a.last.speed {
     same_envelope(a, b, speed + 1)
-
-    // Both tables name a blocking row, and there is only one.
-    highest_is_blocking(:distance, a, speed + 1)
-    highest_is_blocking(:distance, b, speed + 1)
-    same_blocking_row(
-      a.highest_at(:distance, speed + 1).run,
-      b.highest_at(:distance, speed + 1).run,
-      a.measurements,
-      b.measurements,
-      a.tolerance,
-      speed + 1,
-    )
+    same_highest_row(:distance, a, b, speed + 1)
+    if a.knows(:time) { same_highest_row(:time, a, b, speed + 1) }
   }
+}
+
+proof fn same_highest_row(
+  quantity: Quantity,
+  a: Envelope,
+  b: Envelope,
+  speed: MillimetresPerSecond,
+) {
+  require same_rows(a.measurements, b.measurements), a.tolerance == b.tolerance
+  require a.knows(quantity), b.knows(quantity)
+
+  claim a.highest_at(quantity, speed).run == b.highest_at(quantity, speed).run
+
+  // Both tables name a blocking row, and there is only one.
+  highest_is_blocking(quantity, a, speed)
+  highest_is_blocking(quantity, b, speed)
+  same_blocking_row(
+    quantity,
+    a.highest_at(quantity, speed).run,
+    b.highest_at(quantity, speed).run,
+    a.measurements,
+    b.measurements,
+    a.tolerance,
+    speed,
+  )
 }
 
 proof fn same_last(ours: Measurement, theirs: Measurement, a: [Measurement], b: [Measurement]) {
@@ -88,27 +107,9 @@ proof fn same_last(ours: Measurement, theirs: Measurement, a: [Measurement], b: 
   claim ours == theirs
 }
 
-proof fn is_never_higher(a: Envelope, b: Envelope, speed: MillimetresPerSecond) {
-  require same_rows(a.measurements, b.measurements), a.tolerance == b.tolerance
-
-  claim if a.stopping_distance(speed) is some(ours) and b.stopping_distance(speed) is some(theirs) {
-    ours <= theirs
-  }
-
-  if a.stopping_distance(speed) is some(ours) and b.stopping_distance(speed) is some(theirs) {
-    is_the_highest_curve(a, speed)
-    prove every run in a.measurements {
-      clears_curve_to(:distance, run, theirs, a.measurements, a.tolerance, speed)
-    } by {
-      same_runs_same_curve(
-        :distance, run, theirs, a.measurements, b.measurements, a.tolerance, speed,
-      )
-    }
-  }
-}
-
 // The rule for naming a row leaves no choice.
 proof fn same_blocking_row(
+  quantity: Quantity,
   ours: Measurement,
   theirs: Measurement,
   a: [Measurement],
@@ -117,19 +118,19 @@ proof fn same_blocking_row(
   speed: Int,
 ) {
   require same_rows(a, b),
-    speed > 0,
-    is_blocking(:distance, ours, a, tolerance, speed),
-    is_blocking(:distance, theirs, b, tolerance, speed)
+    is_blocking(quantity, ours, a, tolerance, speed),
+    is_blocking(quantity, theirs, b, tolerance, speed)
 
   claim ours == theirs
 
-  same_line(ours, a, b, tolerance, speed)
-  same_line(theirs, a, b, tolerance, speed)
-  prove not is_named_before(:distance, ours, theirs, b, tolerance, speed)
-    and not is_named_before(:distance, theirs, ours, a, tolerance, speed)
+  same_line(quantity, ours, a, b, tolerance, speed)
+  same_line(quantity, theirs, a, b, tolerance, speed)
+  prove not is_named_before(quantity, ours, theirs, b, tolerance, speed)
+    and not is_named_before(quantity, theirs, ours, a, tolerance, speed)
 }
 
 proof fn same_line(
+  quantity: Quantity,
   run: Measurement,
   a: [Measurement],
   b: [Measurement],
@@ -138,6 +139,6 @@ proof fn same_line(
 ) {
   require same_rows(a, b)
 
-  claim line_height(:distance, run, a, tolerance, speed)
-    == line_height(:distance, run, b, tolerance, speed)
+  claim line_height(quantity, run, a, tolerance, speed)
+    == line_height(quantity, run, b, tolerance, speed)
 }
