@@ -11,8 +11,8 @@ import ./envelope { highest_is_blocking, is_last, reaches }
 import ./measurement { Quantity }
 import ./ramp { Ramp, above_ramp_covers_line }
 import ./speedcap {
-  BlockingRows, Conditions, Envelope, Measurement, MillimetresPerSecond, fastest_allowed,
-  slower_passes_too,
+  BlockingRows, Conditions, Envelope, Measurement, MillimetresPerSecond, fastest_allowed, passes,
+  persons_travel, slower_passes_too,
 }
 
 // The stopping distance is the first whole millimetre that's on or above every payload's curve, and
@@ -219,8 +219,9 @@ pub proof fn brakes_take_time_to_bite(
   }
 }
 
-// At a granted cap and at every speed below it, the reaction distance plus the envelope's stopping
-// distance never exceeds the separation minus the margin. Both sides are in micrometres.
+// At a granted cap and at every speed below it, the reaction distance, the stopping distance and
+// the person's travel together never exceed the separation minus the margin. Both sides are in
+// micrometres.
 pub proof fn stops_in_time(
   envelope: Envelope,
   conditions: Conditions,
@@ -230,6 +231,13 @@ pub proof fn stops_in_time(
     envelope.stopping_distance(speed) is some(distance)
       and speed * conditions.reaction_ms + 1000 * distance
         <= 1000 * (conditions.separation - conditions.margin)
+      and if conditions.approach_speed > 0 {
+        envelope.stopping_time(speed) is some(time)
+          and speed * conditions.reaction_ms
+              + 1000 * distance
+              + conditions.approach_speed * (conditions.reaction_ms + time)
+            <= 1000 * (conditions.separation - conditions.margin)
+      }
   }
 
   if fastest_allowed(envelope, conditions) is :granted(cap) {
@@ -237,8 +245,9 @@ pub proof fn stops_in_time(
   }
 }
 
-// A speed is allowed just when the rows support it: every payload was measured that fast, and the
-// whole millimetres that are left after reacting clear every payload's curve.
+// A speed is allowed just when the rows support it: every payload was measured that fast, the
+// person's travel is known, and the whole millimetres that are left after that and after reacting
+// clear every payload's curve.
 pub proof fn allows_what_the_rows_support(
   envelope: Envelope,
   conditions: Conditions,
@@ -248,9 +257,10 @@ pub proof fn allows_what_the_rows_support(
 
   claim (speed <= fastest_allowed(envelope, conditions).allowed_speed())
     == (reaches(envelope.measurements, speed)
+      and persons_travel(envelope, conditions, speed) is some(travel)
       and clears_curves(
         :distance,
-        room_to_stop(conditions, speed),
+        room_to_stop(conditions, speed, travel),
         envelope.measurements,
         envelope.tolerance,
         speed,
@@ -260,17 +270,17 @@ pub proof fn allows_what_the_rows_support(
   is_the_highest_curve(:distance, envelope, speed)
 }
 
-spec fn room_to_stop(conditions: Conditions, speed: Int) -> Int {
-  (1000 * (conditions.separation - conditions.margin) - speed * conditions.reaction_ms).floor_div(
-    1000
-  )
+spec fn room_to_stop(conditions: Conditions, speed: Int, travel: Int) -> Int {
+  room = 1000 * (conditions.separation - conditions.margin)
+  (room - speed * conditions.reaction_ms - travel).floor_div(1000)
 }
 
 // A larger separation never yields a lower cap, or a refusal in place of a cap. Nor does a shorter
-// reaction time or a smaller margin.
+// reaction time, a smaller margin or a slower person.
 pub proof fn more_room_is_never_slower(envelope: Envelope, tight: Conditions, roomy: Conditions) {
   require tight.separation <= roomy.separation
   require tight.reaction_ms >= roomy.reaction_ms, tight.margin >= roomy.margin
+  require tight.approach_speed >= roomy.approach_speed
 
   claim if fastest_allowed(envelope, tight) is :granted(low) {
     fastest_allowed(envelope, roomy) is :granted(high) and high.speed() >= low.speed()
@@ -290,22 +300,20 @@ pub proof fn more_tolerance_is_never_faster(
   }
 
   if fastest_allowed(wide, conditions) is :granted(cap) {
-    rows = wide.measurements
-    speed = cap.speed()
-    room = room_to_stop(conditions, speed)
-    allows_what_the_rows_support(wide, conditions, speed)
-    allows_what_the_rows_support(narrow, conditions, speed)
-    prove every run in rows {
-      clears_curve_to(:distance, run, room, rows, narrow.tolerance, speed)
-    } by {
-      tolerance_never_lowers_a_curve(
-        :distance, run, room, rows, narrow.tolerance, wide.tolerance, speed,
-      )
-    }
+    is_never_higher(:distance, narrow, wide, cap.speed())
+    is_never_higher(:time, narrow, wide, cap.speed())
+    prove passes(narrow, conditions, cap.speed())
   }
 }
 
-// The next four are about harm, and don't depend on how the envelope is drawn.
+// The refusal for a missing time is given just when the person is moving and some row lacks one,
+// whatever the separation.
+pub proof fn a_walking_person_needs_every_time(envelope: Envelope, conditions: Conditions) {
+  claim (fastest_allowed(envelope, conditions) is :refused(:missing_time(_)))
+    == (conditions.approach_speed > 0 and any run in envelope.measurements { run.time is none })
+}
+
+// The next five are about harm, and don't depend on how the envelope is drawn.
 
 // If any stop that was really measured at or below the cap happened again, it would end outside the
 // margin.
@@ -339,6 +347,28 @@ pub proof fn no_repeat_reaches_the_margin(
   }
 }
 
+// The person never walks into the margin while the machine is still moving, even if it stops as far
+// as one run did from the cap or below, and takes as long as another.
+pub proof fn nobody_meets_a_moving_machine(
+  envelope: Envelope,
+  conditions: Conditions,
+  far: Measurement,
+  long: Measurement,
+) {
+  require envelope.measurements.has(far), envelope.measurements.has(long)
+  require conditions.approach_speed > 0
+
+  claim if fastest_allowed(envelope, conditions) is :granted(cap)
+      and far.speed <= cap.speed()
+      and long.speed <= cap.speed() {
+    long.time is some(time)
+      and 1000 * (conditions.separation - far.distance)
+          - (cap.speed() + conditions.approach_speed) * conditions.reaction_ms
+          - conditions.approach_speed * time
+        >= 1000 * conditions.margin
+  }
+}
+
 // No load is ever driven faster than it was measured.
 pub proof fn never_faster_than_measured(
   envelope: Envelope,
@@ -369,29 +399,9 @@ pub proof fn other_payloads_never_raise_a_cap(
   }
 
   if fastest_allowed(mixed, conditions) is :granted(cap) {
-    speed = cap.speed()
-    allows_what_the_rows_support(mixed, conditions, speed)
-    allows_what_the_rows_support(alone, conditions, speed)
-    prove every run in alone.measurements {
-      clears_curve_to(
-        :distance,
-        run,
-        room_to_stop(conditions, speed),
-        alone.measurements,
-        alone.tolerance,
-        speed,
-      )
-    } by {
-      same_runs_same_curve(
-        :distance,
-        run,
-        room_to_stop(conditions, speed),
-        mixed.measurements,
-        alone.measurements,
-        alone.tolerance,
-        speed,
-      )
-    }
+    is_never_higher(:distance, alone, mixed, cap.speed())
+    is_never_higher(:time, alone, mixed, cap.speed())
+    prove passes(alone, conditions, cap.speed())
   }
 }
 
