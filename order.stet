@@ -42,8 +42,6 @@ pub proof fn same_envelope(a: Envelope, b: Envelope, speed: MillimetresPerSecond
   claim a.stopping_distance(speed) == b.stopping_distance(speed)
   claim a.stopping_time(speed) == b.stopping_time(speed)
 
-  same_end(a, b)
-
   // Neither is higher than the other.
   is_never_higher(:distance, a, b, speed)
   is_never_higher(:distance, b, a, speed)

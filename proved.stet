@@ -11,7 +11,7 @@ import ./envelope { highest_is_blocking, is_last, reaches }
 import ./measurement { Quantity }
 import ./ramp { Ramp, above_ramp_covers_line }
 import ./speedcap {
-  BlockingRows, Conditions, Envelope, Measurement, MillimetresPerSecond, fastest_allowed, passes,
+  BlockingRows, Conditions, Envelope, Measurement, MillimetresPerSecond, fastest_allowed,
   persons_travel, slower_passes_too,
 }
 
@@ -121,13 +121,16 @@ pub proof fn is_never_higher(
   }
 
   if whole.stopping(quantity, speed) is some(long) {
-    is_the_highest_curve(quantity, part, speed)
+    // The longer stop clears the whole table's curves, and so the part's.
     is_the_highest_curve(quantity, whole, speed)
+    is_the_highest_curve(quantity, part, speed)
     rows = part.measurements
     prove every run in rows {
       clears_curve_to(quantity, run, long, rows, part.tolerance, speed)
     } by {
       same_runs_same_curve(quantity, run, long, whole.measurements, rows, whole.tolerance, speed)
+
+      // That was at the wider tolerance.
       tolerance_never_lowers_a_curve(
         quantity, run, long, rows, part.tolerance, whole.tolerance, speed,
       )
@@ -302,7 +305,6 @@ pub proof fn more_tolerance_is_never_faster(
   if fastest_allowed(wide, conditions) is :granted(cap) {
     is_never_higher(:distance, narrow, wide, cap.speed())
     is_never_higher(:time, narrow, wide, cap.speed())
-    prove passes(narrow, conditions, cap.speed())
   }
 }
 
@@ -401,7 +403,6 @@ pub proof fn other_payloads_never_raise_a_cap(
   if fastest_allowed(mixed, conditions) is :granted(cap) {
     is_never_higher(:distance, alone, mixed, cap.speed())
     is_never_higher(:time, alone, mixed, cap.speed())
-    prove passes(alone, conditions, cap.speed())
   }
 }
 
@@ -431,6 +432,8 @@ pub proof fn the_blocking_row_is_named(envelope: Envelope, conditions: Condition
   speed = fastest_allowed(envelope, conditions).allowed_speed()
   if speed < envelope.last.speed {
     highest_is_blocking(:distance, envelope, speed + 1)
+
+    // The row for time is chosen in the same way, at the same speed.
     if envelope.knows(:time) { highest_is_blocking(:time, envelope, speed + 1) }
   }
 }
