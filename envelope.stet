@@ -8,7 +8,7 @@ import ./curves { is_blocking, is_first_untimed, is_named_before, is_timed, time
 import ./measurement {
   Amount, Measurement, Millimetres, MillimetresPerSecond, Milliseconds, Quantity, TableError,
 }
-import ./ramp { Ramp, outranks_follows_rows, ramp_never_falls, rounding_keeps_rank }
+import ./ramp { Ramp, outranks_follows_rows, ramp_never_falls, ramps_for, rounding_keeps_rank }
 
 pub type Envelope {
   pub readonly measurements: List<Measurement>,
@@ -50,10 +50,10 @@ pub fn Envelope.new(measurements: [Measurement], tolerance: MillimetresPerSecond
 
   last = find_last(measurements) else fail :empty
   if last.speed == 0 { fail :never_moved(last.payload) }
-  ramps = measurements.map(run => Ramp.up_to(:distance, run, measurements, tolerance))
+  ramps = ramps_for(:distance, measurements, tolerance)
   untimed = find_untimed(measurements)
   time_ramps: List<Ramp> = if untimed is none {
-    measurements.map(run => Ramp.up_to(:time, run, measurements, tolerance))
+    ramps_for(:time, measurements, tolerance)
   } else {
     []
   }

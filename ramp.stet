@@ -16,18 +16,53 @@ pub data Ramp {
   run: Measurement,
 } where start_speed <= end_speed <= run.speed and start_amount <= end_amount
 
-pub fn Ramp.up_to(
+// Returns a ramp for each row. It takes time quadratic in their number.
+pub fn ramps_for(
   quantity: Quantity,
-  run: Measurement,
   measurements: [Measurement],
   tolerance: MillimetresPerSecond,
+) -> List<Ramp> {
+  proved require quantity == :distance or is_timed(measurements)
+
+  claim result.size == measurements.size
+  claim every row, ramp in result {
+    ramp.run == measurements[row] and ramp.follows(quantity, measurements, tolerance)
+  }
+
+  points = measurements.map(run => point_of(quantity, run))
+  rows: ProofOnly<[Measurement]> = proof_only(measurements)
+  measurements.map(run => Ramp.up_to(quantity, run, points, tolerance, rows))
+}
+
+// Every ramp scans the whole table. These are smaller than rows, so a large one stays in the cache.
+data Point { speed: u32, amount: u32, payload: Int }
+
+fn point_of(quantity: Quantity, run: Measurement) -> Point {
+  proved require quantity == :distance or run.time is not none
+
+  amount = match quantity {
+    :distance => run.distance
+    :time => run.time else panic("times are only drawn for a table that has them all")
+  }
+
+  Point { speed: u32(run.speed), amount: u32(amount), payload: run.payload }
+}
+
+fn Ramp.up_to(
+  quantity: Quantity,
+  run: Measurement,
+  points: [Point],
+  tolerance: MillimetresPerSecond,
+  measurements: ProofOnly<[Measurement]>,
 ) -> Ramp {
   proved require quantity == :distance or (run.time is not none and is_timed(measurements))
+  proved require points.size == measurements.size
+  proved require every row, point in points { point == point_of(quantity, measurements[row]) }
 
   claim result.run == run and result.follows(quantity, measurements, tolerance)
 
   var slower: MillimetresPerSecond? = none, end_speed = run.speed
-  for row, other in measurements {
+  for row, other in points {
     invariant end_speed == counts_from(run, measurements[..row], tolerance)
     invariant (slower else 0)
       == speed_before(measurements[..row], run.payload, run.speed - tolerance)
@@ -36,7 +71,7 @@ pub fn Ramp.up_to(
     }
 
     if other.payload != run.payload { continue }
-    if run.speed <= other.speed + tolerance {
+    if run.speed <= Int(other.speed) + tolerance {
       end_speed = min(end_speed, other.speed)
     } else {
       slower = max(slower else 0, other.speed)
@@ -44,7 +79,7 @@ pub fn Ramp.up_to(
   }
 
   // Brakes take time to bite at any speed, so a time never rises from standing still.
-  end_amount = amount_of(quantity, run)
+  end_amount = point_of(quantity, run).amount
   if quantity == :time and (slower is none or slower == 0) {
     return Ramp { start_speed: 0, start_amount: end_amount, end_speed: 0, end_amount, run }
   }
@@ -54,26 +89,17 @@ pub fn Ramp.up_to(
     else return Ramp { start_speed: 0, start_amount: 0, end_speed, end_amount, run }
 
   var longest: Amount = 0
-  for row, other in measurements {
+  for row, other in points {
     invariant longest
       == longest_stop(quantity, measurements[..row], run.payload, start_speed + tolerance)
 
     if other.payload == run.payload and other.speed <= start_speed + tolerance {
-      longest = max(longest, amount_of(quantity, other))
+      longest = max(longest, other.amount)
     }
   }
 
   // If a slower run took longer to stop, its own ramp is the higher one, and this one is level.
   Ramp { start_speed, start_amount: min(longest, end_amount), end_speed, end_amount, run }
-}
-
-fn amount_of(quantity: Quantity, run: Measurement) -> Amount {
-  proved require quantity == :distance or run.time is not none
-
-  match quantity {
-    :distance => run.distance
-    :time => run.time else panic("times are only drawn for a table that has them all")
-  }
 }
 
 // Returns 0 up to the start, which is left to the slower measurements' ramps.
