@@ -1,5 +1,5 @@
 # speedcap
-Speed caps for mobile robots that share a floor with people. You load a table of measured stopping distances. Motion code then asks for the fastest allowed speed, and gets either a cap to pass to the drive or a refusal, which means "stand still". Both name the measurement that blocked a faster speed.
+Speed caps for mobile robots that share a floor with people. You load a table of measured stopping distances and times. Motion code then asks for the fastest allowed speed, given how fast a person may approach, and gets either a cap to pass to the drive or a refusal, which means "stand still". Both name the measurement that blocked a faster speed.
 
 Add it to a Stet program with `stet add DIR acme/speedcap`, where DIR is this folder and `acme` is a scope of your choice. It needs no permissions.
 
@@ -11,18 +11,19 @@ fn drive(cap: SpeedCap) { Console.print("at most {cap.speed()} mm/s") }
 
 fn main() {
   rows = [
-    Measurement { speed: 500, payload: 0, distance: 110 },
-    Measurement { speed: 1000, payload: 0, distance: 340 },
-    Measurement { speed: 500, payload: 150, distance: 160 },
-    Measurement { speed: 1000, payload: 150, distance: 520 },
+    Measurement { speed: 500, payload: 0, distance: 110, time: 340 },
+    Measurement { speed: 1000, payload: 0, distance: 340, time: 580 },
+    Measurement { speed: 500, payload: 150, distance: 160, time: 520 },
+    Measurement { speed: 1000, payload: 150, distance: 520, time: 920 },
   ]
 
   // The repeats of each run reached speeds within 20 mm/s of each other.
   envelope = Envelope.new(rows, tolerance: 20)
 
-  // Ask again with every sensor reading.
-  match fastest_allowed(envelope, Conditions { separation: 1000, reaction_ms: 120, margin: 500 }) {
-    :granted(cap) => drive(cap)  // This prints "at most 833 mm/s".
+  // Ask again with every sensor reading. This person may be walking closer at 1,600 mm/s.
+  conditions = Conditions { separation: 2000, reaction_ms: 120, margin: 500, approach_speed: 1600 }
+  match fastest_allowed(envelope, conditions) {
+    :granted(cap) => drive(cap)  // This prints "at most 620 mm/s".
     :refused(refusal) => Console.print("stop: {refusal}")
   }
 }
@@ -32,14 +33,25 @@ demo/main.stet has the drive behind a port. Build it with `stet build demo/main.
 
 | Call | What it does |
 |-|-|
-| `Envelope.new(rows, tolerance)` | Loads a table, in any order, with a speed tolerance in mm/s. It fails if there are no rows, or a payload was only measured at 0 mm/s. |
+| `Envelope.new(rows, tolerance)` | Loads a table, in any order, with a speed tolerance in mm/s. All, some or none of the rows may give a `time`, from the stop command to standstill. It fails if there are no rows, or a payload was only measured at 0 mm/s. |
 | `envelope.stopping_distance(speed)` | Returns the envelope at a speed, or none above the fastest that every payload was measured at. |
+| `envelope.stopping_time(speed)` | Returns the stopping time at a speed, or none above that same speed or if any row lacks a time. |
 | `fastest_allowed(envelope, conditions)` | Returns `:granted(cap)`, or `:refused(refusal)` if not even 1 mm/s passes. |
 | `cap.speed()`, `cap.conditions()` | The cap, and what it was checked against. |
-| `cap.limit()` | `:too_close(row)` if a faster stop wouldn't fit, or `:end_of_table(row)` if that row's payload was measured no faster. |
-| `refusal.blocked_by`, `refusal.needed_separation` | The row that blocked moving, and the least separation that would get a cap. |
+| `cap.limit()` | `:too_close(rows)` if a faster stop wouldn't fit, or `:end_of_table(row)` if that row's payload was measured no faster. |
+| A refusal | `:too_close(shortfall)`, or `:missing_time(row)` if the approach speed is above 0 and that row has no time. Then no separation would get a cap. |
+| `shortfall.blocked_by`, `shortfall.needed_separation` | The rows that blocked moving, and the least separation that would get a cap. |
+| `rows.for_distance`, `rows.for_time` | The row that sets the stopping distance, and the one that sets the stopping time, which is none at an approach speed of 0. |
 
-Values are whole millimetres, millimetres per second and milliseconds. Round stopping distances, reaction times and margins up, and measured speeds and separations down. A separation is any Int. The others go from 0 to 1,000,000,000, so check a number from outside with `speedcap.Millimetres.of(n)`, or the same on `MillimetresPerSecond` or `Milliseconds`. A payload is a label in any unit: give all runs with one load the same number.
+Values are whole millimetres, millimetres per second and milliseconds. Round stopping distances and times, reaction times, approach speeds and margins up, and measured speeds and separations down. A separation is any Int. The others go from 0 to 1,000,000,000, so check a number from outside with `speedcap.Millimetres.of(n)`, or the same on `MillimetresPerSecond` or `Milliseconds`. A payload is a label in any unit: give all runs with one load the same number.
+
+## The check
+A speed passes if these three together fit in the separation minus the margin:
+- The reaction distance, which is the speed times the reaction time.
+- The stopping distance at that speed.
+- The person's travel, which is the approach speed times the sum of the reaction time and the stopping time at that speed.
+
+The approach speed has no default. At 0 the person is taken to stand still, and the table needs no times. Above 0, every row needs one.
 
 ## Choosing a tolerance
 Repeats of a run never reach quite the same speed, and the rows can't say which runs are repeats. So **set the tolerance to the widest spread of speeds among one run's repeats.** If they reached 985, 992 and 1,003 mm/s, that's 18. A stop then also counts at each speed where its payload was measured, up to that much slower. There's no default, and at 0 only equal speeds are repeats. If in doubt, go higher, since that never raises a cap.
@@ -49,12 +61,14 @@ Repeats of a run never reach quite the same speed, and the rows can't say which 
 ## The envelope
 Each payload gets its own curve, of straight lines from standing still through a point at each speed where it was measured. That point is its longest stop from that speed plus the tolerance, or from any lower speed. The tolerance doesn't chain from run to run, reach another payload's runs or move the end of the table. The envelope is the highest of those curves, rounded up. So a cap holds whichever measured payload is on board. For a known load, make an envelope from just its rows.
 
-With 100 rows a check takes about 5 µs. With 10,000 it takes about 1 ms, and loading about 0.3 s. Loading is quadratic, so 100,000 rows take 20 to 40 s.
+The stopping time is built in the same way from the rows' times, so the longest time and the longest stop needn't come from one row or payload. But it doesn't start from 0, since brakes take time to bite at any speed. Below a payload's slowest measured speed above 0, its curve is level with its point there, even if it has a row at 0 mm/s. So a slow run with each payload lets the machine creep closer to people.
+
+With 100 rows a check takes about 5 µs. With 10,000 it takes about 1 ms, and loading about 0.3 s. Loading is quadratic, so 100,000 rows take 20 to 40 s. Loading a table with times, and checking for a moving person, each take about twice as long.
 
 ## Limits
-- **The lines are only safe if real stopping distances don't bulge above them.** Those of steady braking don't.
-- **Your margin has to cover the person's movement,** which is how far they can come while the machine reacts and stops.
-- **The table and the conditions are trusted, and a cap carries neither its table nor its age.** Motion code that loads made-up rows gets a real cap, as fast as it likes, and it can reuse an old cap. A drive with an envelope of its own can ask again with the cap's conditions, and compare, as below. That catches a made-up table, but not a made-up or stale reading.
+- **The lines are only safe if real stopping distances and times don't bulge above them.** Those of steady braking don't. Times can if the brakes build up slowly, so then measure at more speeds.
+- **Your margin still has to cover what the check doesn't count.** That's the sensor's error, how far a person can reach or lean past where they were seen, any part of the machine or its load that sticks out, and the gap that you want left at standstill. It also has to cover any movement that's faster than the approach speed, which at 0 is all of the person's movement.
+- **The table and the conditions are trusted, and a cap carries neither its table nor its age.** Motion code that loads made-up rows gets a real cap, as fast as it likes, and it can reuse an old cap. A drive with an envelope of its own can ask again with the cap's conditions, and compare, as below. That catches a made-up table, but not a made-up or stale reading. The drive should also check that the cap's margin and approach speed are no less than its own.
 - **A host in C can overwrite a cap or an envelope that it holds,** and nothing tests what it hands back. It can hold one if you wrap it in a handle of your own, or mark this package `trusted`. So have a host pass rows and readings, and keep envelopes and caps on the Stet side, as test/hosts.sh does for Python.
 
 ```stet
@@ -68,21 +82,23 @@ For every table, every tolerance and all conditions (proved.stet, order.stet, an
 - The envelope is exactly the one described above: the first whole millimetre on or above every payload's curve. It exists for just the speeds that every payload's measurements reach, and no cap is faster.
 - Over those speeds, it never decreases, and is never below a stop that was measured at that speed or a lower one. Nor is it below the exact line between one payload's neighbouring speeds, or from standing still to its slowest.
 - From a speed where a payload was measured, it's never below a stop that this payload made from up to the tolerance faster, and a cap of that speed or more leaves room for that stop.
-- At a granted cap, and at every speed below it, the reaction distance plus the envelope's stopping distance never exceeds the separation minus the margin.
+- The stopping time is exactly the one described above too. It exists for just the same speeds, and only if every row has a time. It never decreases, and is never below a time that was measured at that speed or a lower one, or at a payload's slowest speed above 0. It keeps to the same rules for lines between measured speeds, and for repeats.
+- At a granted cap, and at every speed below it, the reaction distance, the envelope's stopping distance and the person's travel together never exceed the separation minus the margin. So a cap leaves room for the longest stop and the longest time that were measured at or below it, both at once.
 - Every cap, whichever of the package's functions made or changed it, is above 0 and passes that check, for the conditions that it reports and an envelope that the function has to name. `fastest_allowed` names the one that you gave it.
-- The cap is the fastest speed that passes, and there's a refusal only if no speed above 0 does. A refusal's needed separation is exact.
+- The cap is the fastest speed that passes, and there's a refusal only if no speed above 0 does. A refusal's needed separation is exact. The refusal is for a missing time just when the approach speed is above 0 and some row lacks one.
 - A larger separation never yields a lower cap, or a refusal in place of a cap.
+- A faster person never yields a higher cap, or a cap in place of a refusal.
 - A larger tolerance never yields a higher cap, or a cap in place of a refusal. It changes neither the row that ends the table nor an error.
 - No payload gets a higher cap than a table of just its own rows would give it, at the same tolerance.
-- A cap or a refusal names the row of the table that NOTES.md says it should, including on a tie.
+- A cap or a refusal names the rows of the table that NOTES.md says it should, for distance, for time or for a missing time, including on a tie.
 - A table is rejected just for the two reasons above. The error says which, and `:never_moved` names a payload that was only measured at 0 mm/s.
-- Reordering the rows, or giving one twice, changes no envelope, cap, refusal, named row or error.
+- Reordering the rows, or giving one twice, changes no envelope, stopping time, cap, refusal, named row or error.
 - Loading and checking always finish, and never panic.
 
-The proofs stop at the rows and the conditions that you pass in. They say nothing of how a real machine stops, of whether a reading is fresh, or of what your drive does with a cap. They take the curves from curves.stet, which defines them from the rows and shares no code with the package.
+The proofs stop at the rows and the conditions that you pass in. They say nothing of how a real machine stops, of how fast a real person moves, of whether a reading is fresh, or of what your drive does with a cap. They take the curves from curves.stet, which defines them from the rows and shares no code with the package.
 
 The compiler rejects motion code that builds, alters or decodes a cap, or takes one from a port. It can only get an envelope from `Envelope.new`, and can't alter that either. test/forgery.sh tries each.
 
 Inside the package, only `fastest_allowed` makes a cap. A function that's added later and hands out a speed that doesn't pass fails the proofs, and test/unchecked_caps.sh tries several. A reviewer still has two things to look for. Like motion code, such a function could check a speed against a table or conditions that it made up. And a generic function isn't proved for every type and array size, so one that raises a cap for only some of them can get through.
 
-These are only tested: the wording of messages, that rows and readings can be passed from other languages, and that a machine which brakes steadily stops in time at speeds that nobody measured. The times above were measured by hand. The ranges of the numbers that you pass in are checked at run time, and no other rule above relies on such a check.
+These are only tested: the wording of messages, that rows and readings can be passed from other languages, and that a machine which brakes steadily stops in time at speeds that nobody measured, for a person who stands or walks. The running times above were measured by hand. The ranges of the numbers that you pass in are checked at run time, and no other rule above relies on such a check.

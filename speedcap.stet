@@ -1,4 +1,4 @@
-// Speed caps for mobile robots that share a floor with people, from measured stopping distances.
+// Speed caps for mobile robots that share a floor with people, from measured stops.
 //
 // Load a table with `Envelope.new`, and pass it to `fastest_allowed` with each sensor reading.
 
@@ -100,7 +100,7 @@ pub type SpeedCap {
 
 pub fn SpeedCap.speed(self) -> MillimetresPerSecond { reveal @grant.speed }
 
-// What the cap was checked against, so that a drive can insist on its own margin.
+// What the cap was checked against, so a drive can insist on its own margin and approach speed.
 pub fn SpeedCap.conditions(self) -> Conditions { reveal @grant.conditions }
 
 pub fn SpeedCap.limit(self) -> Limit { reveal @grant.limit }

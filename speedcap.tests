@@ -252,7 +252,9 @@ test "of the rows that lack a time, the slowest is named, then the larger payloa
   expect ask_example(5000, 1600, rows) is :refused(:missing_time(lacking)) and lacking == named
 }
 
-test "README.md's example gets its cap" {
+test "README.md's example gets its cap" { expect speed_of(ask_example(2000, 1600)) == 620 }
+
+test "a table with no times gives a cap for a person who stands still" {
   heavy = [run(500, 160, payload: 150), run(1000, 520, payload: 150)]
   envelope = Envelope.new([run(500, 110), run(1000, 340)] + heavy, tolerance: 20)
   conditions = Conditions { separation: 1000, reaction_ms: 120, margin: 500, approach_speed: 0 }
