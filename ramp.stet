@@ -63,6 +63,7 @@ fn Ramp.up_to(
 
   var slower: MillimetresPerSecond? = none, end_speed = run.speed
   for row, other in points {
+    // The ramp lies between the slowest speed within the tolerance and the fastest below that.
     invariant end_speed == counts_from(run, measurements[..row], tolerance)
     invariant (slower else 0)
       == speed_before(measurements[..row], run.payload, run.speed - tolerance)
