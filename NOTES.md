@@ -1,24 +1,26 @@
 # Notes
 
 ## Open questions
-None.
+- **Is it enough that the steady check only holds back a rise?** Its ticket keeps the held speed whenever the ordinary cap is within the band, above or below. But a speed above the ordinary cap doesn't pass, so keeping it would break rules 1 and 5, and could break 6. In README.md's example, 620 mm/s needs 1,999 mm, and a band of 30 would have kept it down to 1,935 mm. So when the ordinary cap is below the held speed, the answer is the ordinary one, at any band. None of the ticket's cases is affected, and jitter still settles, on the cap for the closest reading.
 
 ## Rules that must always hold
-Each holds at every tolerance and every approach speed.
+Each holds at every tolerance and every approach speed, and for the steady check with any held cap and band. A rule that compares two answers changes one input and keeps the others, including the held cap and the band.
 1. At a granted cap, and at every speed below it, the reaction distance, the envelope's stopping distance and the person's travel together never exceed the separation minus the margin.
 2. The envelope is never below a measured point, and every interpolation rounds upward. It's no higher than the highest payload's curve, rounded up.
 3. The envelope never decreases as speed rises.
 4. A larger separation never yields a lower cap.
-5. Motion code can't build, raise or alter a cap, and every cap that it holds came from the check, on an envelope that `Envelope.new` built. No function in the package hands out a cap at a speed that didn't pass.
+5. Motion code can't build, raise or alter a cap, and every cap that it holds came from the ordinary or the steady check, on an envelope that `Envelope.new` built. No function in the package hands out a cap at a speed that didn't pass.
 6. A machine is never allowed a speed on the strength of another payload's measurements.
-7. The cap is the fastest speed that passes, and a machine is only told to stand still when none does.
+7. The ordinary check's cap is the fastest speed that passes. With either check, a machine is only told to stand still when none does.
 8. At any speed where a payload was measured, the envelope, if it reaches that speed, is never below a stop that this payload made from up to the tolerance faster.
 9. A larger tolerance never yields a higher cap, or a cap in place of a refusal.
 10. The stopping time is never below one that was measured at that speed or a lower one, and never decreases as speed rises.
 11. A faster person never yields a higher cap, or a cap in place of a refusal.
+12. A steady cap is never above the ordinary one, and never further than the band below it, so at a band of 0 the two checks agree.
+13. The steady check refuses just when the ordinary one does, and with the same refusal.
 
 ## Other rules
-- The answer is a cap whenever some speed of 1 mm/s or more passes, and otherwise a refusal, which means "stand still". There's no cap of 0. Both name the measurement that blocked a faster speed.
+- The answer is a cap whenever some speed of 1 mm/s or more passes, and otherwise a refusal, which means "stand still". There's no cap of 0. Both name the measurement that blocked a faster speed, except that a cap which was kept steady gives the ordinary check's speed instead.
 - A cap has to hold for every payload in the table. If one was only measured up to 1,500 mm/s, no cap is higher, even if the others were measured faster. The envelope ends there too.
 - Below a payload's slowest measurement, its curve is a straight line from standing still, at 0 mm.
 - The reaction distance is the cap times the reaction time. The person's travel is the approach speed times the sum of the reaction time and the stopping time. The two are added exactly, and a fraction of a millimetre that's left counts against the cap.
