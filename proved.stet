@@ -415,6 +415,7 @@ pub proof fn a_cap_names_its_limit(envelope: Envelope, conditions: Conditions) {
       :too_close(rows) => envelope.measurements.has(rows.for_distance)
         and envelope.stopping_distance(cap.speed() + 1) is some(distance)
         and rows.for_distance.distance >= distance
+      :kept_steady(_) => false
     }
   }
 }

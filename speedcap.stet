@@ -1,6 +1,7 @@
 // Speed caps for mobile robots that share a floor with people, from measured stops.
 //
 // Load a table with `Envelope.new`, and pass it to `fastest_allowed` with each sensor reading.
+// If the readings jitter, use `steady_allowed` instead.
 
 pub module
 
@@ -74,12 +75,15 @@ pub type Limit =
   | too_close(BlockingRows)
   // This is the fastest run that was measured with its payload.
   | end_of_table(Measurement)
+  // `steady_allowed` kept the held speed, where `fastest_allowed` would have granted this one.
+  | kept_steady(MillimetresPerSecond)
 
 Limit is Shown {
   fn text(self) -> Text {
     match self {
       :too_close(rows) => "a faster stop wouldn't fit, given {rows}"
       :end_of_table(run) => "nothing faster was measured than the stop of {run}"
+      :kept_steady(ordinary) => "kept steady, where the ordinary check would grant {ordinary} mm/s"
     }
   }
 }
@@ -89,7 +93,7 @@ sealed Checked to host
 
 type Grant { speed: MillimetresPerSecond, conditions: Conditions, limit: Limit }
 
-// A speed that passed the separation check. Only `fastest_allowed` makes one.
+// A speed that passed the separation check. Only `fastest_allowed` and `steady_allowed` make one.
 pub type SpeedCap {
   grant: Checked<Grant>,
   // What it was checked against. Only proofs can read this, and it isn't stored.
@@ -140,6 +144,27 @@ pub fn fastest_allowed(envelope: Envelope, conditions: Conditions) -> Answer {
 
   :granted(SpeedCap {
     grant: Checked(Grant { speed, conditions, limit }),
+    envelope: proof_only(envelope),
+  })
+}
+
+// The steady check. It gives the ordinary answer, but keeps the held cap's speed if the ordinary
+// cap is above that by no more than the band. The held cap may come from any earlier check.
+pub fn steady_allowed(
+  envelope: Envelope,
+  conditions: Conditions,
+  held: SpeedCap?,
+  band: MillimetresPerSecond,
+) -> Answer {
+  ordinary = fastest_allowed(envelope, conditions)
+  :granted(fastest) = ordinary else return ordinary
+  speed = held?.speed() else return ordinary
+
+  // A fall is never held back, however small, since no speed above the ordinary cap passes.
+  if not (speed < fastest.speed() <= speed + band) { return ordinary }
+
+  :granted(SpeedCap {
+    grant: Checked(Grant { speed, conditions, limit: :kept_steady(fastest.speed()) }),
     envelope: proof_only(envelope),
   })
 }

@@ -154,8 +154,11 @@ fn ask_example(
   approach_speed: MillimetresPerSecond,
   rows: [Measurement] = example_rows,
 ) -> Answer {
-  conditions = Conditions { separation, reaction_ms: 120, margin: 500, approach_speed }
-  fastest_allowed(Envelope.new(rows, tolerance: 20), conditions)
+  fastest_allowed(Envelope.new(rows, tolerance: 20), example_conditions(separation, approach_speed))
+}
+
+fn example_conditions(separation: Int, approach_speed: MillimetresPerSecond = 1600) -> Conditions {
+  Conditions { separation, reaction_ms: 120, margin: 500, approach_speed }
 }
 
 test "a cap leaves room for the person's walk while the machine reacts and stops" {
@@ -270,6 +273,114 @@ test "a drive with its own envelope can catch a cap from a made-up table" {
   made_up = Envelope.new([run(9000, 1)], tolerance: 0)
   expect drive_accepts(cart(), cap_at(cart(), 550))
   expect not drive_accepts(cart(), cap_at(made_up, 550))
+}
+
+fn ask_steady(
+  separation: Int,
+  held: SpeedCap?,
+  band: MillimetresPerSecond = 30,
+  approach_speed: MillimetresPerSecond = 1600,
+  rows: [Measurement] = example_rows,
+) -> Answer {
+  conditions = example_conditions(separation, approach_speed)
+  steady_allowed(Envelope.new(rows, tolerance: 20), conditions, held, band)
+}
+
+fn cap_of(answer: Answer) -> SpeedCap {
+  :granted(cap) = answer else panic("expected a cap")
+  cap
+}
+
+fn example_cap(separation: Int) -> SpeedCap { cap_of(ask_example(separation, 1600)) }
+
+// The ordinary limit of the example's caps from 500 to 999 mm/s.
+fn heavy_limit() -> Limit {
+  heavy = timed(1000, 520, 920, payload: 150)
+  :too_close(naming(heavy, for_time: heavy))
+}
+
+test "the steady check gives the ordinary answer if no cap is held, or the speeds are equal" {
+  expect summary(ask_steady(2000, held: none)) == (620, heavy_limit())
+  expect summary(ask_steady(2001, example_cap(2000))) == (620, heavy_limit())
+}
+
+test "the held speed is kept through a rise of up to the band" {
+  held = example_cap(2000)
+  expect summary(ask_steady(2064, held)) == (620, :kept_steady(650))
+  expect summary(ask_steady(2065, held)) == (651, heavy_limit())
+  expect summary(ask_steady(2040, held, band: 0)) == (638, heavy_limit())
+}
+
+test "a kept cap reports the new conditions, and says what the ordinary check would grant" {
+  kept = cap_of(ask_steady(2064, example_cap(2000)))
+  expect kept.conditions() == example_conditions(2064)
+  expect "{kept.limit()}" == "kept steady, where the ordinary check would grant 650 mm/s"
+  expect drive_accepts(Envelope.new(example_rows, tolerance: 20), kept)
+}
+
+// Asks at each separation in turn, holding the answer before it.
+fn follow(separations: [Int], band: MillimetresPerSecond = 30) -> List<(Int, Limit)> {
+  var held: SpeedCap? = none, answers = List<(Int, Limit)>()
+  for separation in separations {
+    answer = ask_steady(separation, held, band)
+    answers.push(summary(answer))
+    held = if answer is :granted(cap) { cap } else { none }
+  }
+
+  answers
+}
+
+test "the band is measured from the held speed, so a slow drift gets through" {
+  expect follow([2000, 2040, 2060, 2080, 2120, 2160]) == [
+    (620, heavy_limit()),
+    (620, :kept_steady(638)),
+    (620, :kept_steady(648)),
+    (657, heavy_limit()),
+    (657, :kept_steady(676)),
+    (695, heavy_limit()),
+  ]
+}
+
+test "a fall gets through at once, even within the band, since the held speed no longer passes" {
+  (separation, speed) = each((1998, 619), (1935, 590), (1800, 526), (1526, 3))
+  answer = ask_steady(separation, example_cap(2000), band: each(30, 1_000_000_000))
+  expect speed_of(answer) == speed and summary(answer) == summary(ask_example(separation, 1600))
+}
+
+test "no band hides a refusal" {
+  held = example_cap(2000)
+  slow = timed(500, 160, 520, payload: 150)
+  blocked_by = naming(slow, for_time: slow)
+  expect ask_steady(1000, held, band: 1_000_000_000) is :refused(refusal)
+    and refusal == :too_close(Shortfall { blocked_by, needed_separation: 1526 })
+
+  lacking = run(500, 160, payload: 150)
+  rows = [example_rows[0], example_rows[1], lacking, example_rows[3]]
+  expect ask_steady(2000, held, band: 1_000_000_000, rows: rows) is :refused(:missing_time(named))
+    and named == lacking
+}
+
+test "the held cap may come from other conditions" {
+  held = example_cap(2000)
+  kept = ask_steady(1000, held, band: 213, approach_speed: 0)
+  expect summary(kept) == (620, :kept_steady(833))
+  expect cap_of(kept).conditions() == example_conditions(1000, approach_speed: 0)
+  expect summary(ask_steady(1000, held, band: 212, approach_speed: 0))
+    == (833, :too_close(naming(timed(1000, 520, 920, payload: 150))))
+}
+
+test "a cap from another table is only kept at a speed that this table allows" {
+  expect summary(ask_steady(1800, cap_at(cart(), 550))) == (500, :kept_steady(526))
+
+  // Nothing in the example was measured above 1000 mm/s.
+  faster = cap_at(Envelope.new([run(1010, 1)], tolerance: 0), 5000)
+  expect summary(ask_steady(5000, faster)) == (1000, :end_of_table(example_rows[3]))
+}
+
+test "a speed is kept just below the end of the table too" {
+  held = example_cap(2803)
+  expect summary(ask_steady(2804, held)) == (998, :kept_steady(1000))
+  expect summary(ask_steady(2804, held, band: 1)) == (1000, :end_of_table(example_rows[3]))
 }
 
 test "the largest values don't overflow" {
