@@ -1,3 +1,4 @@
+import random
 import ./helpers {
   SmallRun, SmallTolerance, Timing, example_rows, model_distance, model_time, run, table_of, timed,
 }
@@ -341,6 +342,15 @@ test "the band is measured from the held speed, so a slow drift gets through" {
   ]
 }
 
+test "with a band as wide as the jitter, the cap only falls, and settles on the closest reading" {
+  var rng = random.new(1)
+  readings = List.filled_by(1000, _ => 1975 + rng.below(51))
+  expect follow(readings, band: 0).map(answer => answer.0).max() == 631
+
+  speeds = follow(readings, band: each(23, 30)).map(answer => answer.0)
+  expect speeds.reversed().is_sorted() and speeds.last() == 608
+}
+
 test "a fall gets through at once, even within the band, since the held speed no longer passes" {
   (separation, speed) = each((1998, 619), (1935, 590), (1800, 526), (1526, 3))
   answer = ask_steady(separation, example_cap(2000), band: each(30, 1_000_000_000))
@@ -411,6 +421,18 @@ test "the largest walk doesn't overflow" {
 data SmallConditions { separation: Int, reaction_ms: Int, margin: Int }
   where -5 <= separation <= 300 and 0 <= reaction_ms <= 2500 and 0 <= margin <= 20
 
+fn model_passes(rows: [Measurement], tolerance: Int, conditions: Conditions, speed: Int) -> Bool {
+  Conditions { separation, reaction_ms, margin, approach_speed } = conditions
+  distance = model_distance(rows, tolerance, speed) else return false
+  var micrometres = speed * reaction_ms
+  if approach_speed > 0 {
+    time = model_time(rows, tolerance, speed) else return false
+    micrometres += approach_speed * (reaction_ms + time)
+  }
+
+  micrometres <= 1000 * (separation - margin - distance)
+}
+
 test "the answer matches a model that tries every speed" (
   runs: List<SmallRun>,
   timing: Timing,
@@ -423,21 +445,46 @@ test "the answer matches a model that tries every speed" (
   measurements = table_of(runs, timing)
   envelope = Envelope.new(measurements, tolerance) catch _ { return }
 
+  conditions = Conditions { separation, reaction_ms, margin, approach_speed }
   var expected = 0
   for speed in 1..=41 {
-    distance = model_distance(measurements, tolerance, speed) else continue
-    var micrometres = speed * reaction_ms
-    if approach_speed > 0 {
-      time = model_time(measurements, tolerance, speed) else continue
-      micrometres += approach_speed * (reaction_ms + time)
-    }
-
-    if micrometres <= 1000 * (separation - margin - distance) { expected = speed }
+    if model_passes(measurements, tolerance, conditions, speed) { expected = speed }
   }
 
-  match fastest_allowed(envelope, Conditions { separation, reaction_ms, margin, approach_speed }) {
+  match fastest_allowed(envelope, conditions) {
     :granted(cap) => expect expected > 0 and cap.speed() == expected
     :refused(_) => expect expected == 0
+  }
+}
+
+test "the steady check matches a model, at every held speed and every band" (
+  runs: List<SmallRun>,
+  timing: Timing,
+  tolerance: SmallTolerance,
+  small: SmallConditions,
+  walking: u8,
+) {
+  SmallConditions { separation, reaction_ms, margin } = small
+  conditions = Conditions { separation, reaction_ms, margin, approach_speed: each(0, Int(walking)) }
+  envelope = Envelope.new(table_of(runs, timing), tolerance) catch _ { return }
+  ordinary = fastest_allowed(envelope, conditions)
+  for speed in 1..=41 {
+    // The held cap comes from another table, which may be faster than this one.
+    held = cap_at(Envelope.new([run(speed, 0)], tolerance: 0), 5000)
+    is_safe = model_passes(envelope.measurements, tolerance, conditions, speed)
+    for band in 0..=41 {
+      answer = steady_allowed(envelope, conditions, held, band)
+      match ordinary {
+        :refused(refusal) => expect answer is :refused(other) and other == refusal
+        :granted(cap) => {
+          // This is the ticket's rule, for a held speed that still passes.
+          is_kept = is_safe and 0 < (cap.speed() - speed).abs() <= band
+          expect summary(answer)
+            == if is_kept { (speed, :kept_steady(cap.speed())) } else { summary(ordinary) }
+          expect cap_of(answer).conditions() == conditions
+        }
+      }
+    }
   }
 }
 
