@@ -156,6 +156,12 @@ pub fn steady_allowed(
   held: SpeedCap?,
   band: MillimetresPerSecond,
 ) -> Answer {
+  claim if result is :granted(cap) {
+    cap.conditions() == conditions and identical(cap.envelope, envelope)
+  }
+
+  claim never allocates
+
   ordinary = fastest_allowed(envelope, conditions)
   :granted(fastest) = ordinary else return ordinary
   speed = held?.speed() else return ordinary
@@ -163,6 +169,8 @@ pub fn steady_allowed(
   // A fall is never held back, however small, since no speed above the ordinary cap passes.
   if not (speed < fastest.speed() <= speed + band) { return ordinary }
 
+  // The held cap was checked against something else. Its speed passes here because it's slower.
+  proof slower_passes_too(envelope, conditions, speed, fastest.speed())
   :granted(SpeedCap {
     grant: Checked(Grant { speed, conditions, limit: :kept_steady(fastest.speed()) }),
     envelope: proof_only(envelope),
