@@ -31,10 +31,11 @@ quietly stet check src/types.stet --lib python,rust,go,swift,kotlin,c,js,wasm
 # A Python host gets real answers and errors.
 cat > src/cart.stet <<'END'
 import acme/speedcap {
-  Conditions, Envelope, Measurement, MillimetresPerSecond, TableError, fastest_allowed,
+  Conditions, Envelope, Measurement, MillimetresPerSecond, SpeedCap, TableError, fastest_allowed,
+  steady_allowed,
 }
 
-pub type Cart { envelope: Envelope }
+pub type Cart { envelope: Envelope, held: SpeedCap? = none }
 
 export fn Cart.new(rows: [Measurement], tolerance: MillimetresPerSecond) -> Cart fails TableError {
   Cart { envelope: Envelope.new(rows, tolerance) }
@@ -46,6 +47,12 @@ export fn Cart.describe(self, conditions: Conditions) -> Text {
     :refused(:too_close(shortfall)) => "stop until {shortfall.needed_separation} mm"
     :refused(:missing_time(run)) => "stop, and time the run from {run.speed} mm/s"
   }
+}
+
+export fn Cart.steady_speed(edit self, conditions: Conditions, band: MillimetresPerSecond) -> Int? {
+  answer = steady_allowed(@envelope, conditions, @held, band)
+  @held = if answer is :granted(cap) { cap } else { none }
+  @held?.speed()
 }
 END
 quietly stet build src/cart.stet --lib python -o wheel
@@ -71,6 +78,11 @@ with Cart([timed], 0) as cart:
     assert cart.describe(walking) == "at most 330 mm/s"
 with Cart([timed, short], 0) as cart:
     assert cart.describe(walking) == "stop, and time the run from 999 mm/s"
+
+# The held cap stays on the Stet side too. The ordinary caps are 330, 350, 320, none and 330.
+with Cart([timed], 0) as cart:
+    readings = [Conditions(separation=s, reaction_ms=100, margin=300, approach_speed=0) for s in (400, 405, 396, 300, 400)]
+    assert [cart.steady_speed(reading, 30) for reading in readings] == [330, 330, 320, None, 330]
 
 try:
     Conditions(separation=1200, reaction_ms=100, margin=300)

@@ -1,6 +1,9 @@
 // Runs a table far larger than anyone would measure by hand, up to the highest speed.
 
-import speedcap { Conditions, Envelope, Measurement, MillimetresPerSecond, fastest_allowed }
+import speedcap {
+  Conditions, Envelope, Measurement, MillimetresPerSecond, SpeedCap, fastest_allowed,
+  steady_allowed,
+}
 
 const rows = 10_000
 
@@ -24,6 +27,7 @@ fn gives_caps(measurements: [Measurement], approach_speed: MillimetresPerSecond)
   started = Clock.monotonic()
   envelope = Envelope.new(measurements, tolerance: 0)
   loaded = Clock.monotonic()
+  var held: SpeedCap? = none
   for step in 1..=100 {
     // A second to react doubles the distance.
     speed = step * 9_999_999
@@ -39,9 +43,17 @@ fn gives_caps(measurements: [Measurement], approach_speed: MillimetresPerSecond)
       Log.line("expected a cap of {speed} mm/s")
       return false
     }
+
+    // The widest band keeps the first cap all the way.
+    answer = steady_allowed(envelope, conditions, held, band: 1_000_000_000)
+    held = if answer is :granted(cap) { cap } else { none }
+    if held?.speed() != 9_999_999 {
+      Log.line("expected the first cap to be kept, in place of {speed} mm/s")
+      return false
+    }
   }
 
   Console.print("{rows} rows, for a person at {approach_speed} mm/s:")
-  Console.print("  {loaded - started} to load, {(Clock.monotonic() - loaded) / 100} a check")
+  Console.print("  {loaded - started} to load, {(Clock.monotonic() - loaded) / 200} a check")
   true
 }
