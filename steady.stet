@@ -31,10 +31,6 @@ pub proof fn keeps_a_speed_that_still_passes(
   } else {
     are_alike(steady, ordinary)
   }
-
-  if ordinary is :granted(fastest) and held is some(earlier) {
-    slower_passes_too(envelope, conditions, earlier.speed(), fastest.speed())
-  }
 }
 
 // Whether a caller can't tell two answers apart.
@@ -183,6 +179,10 @@ pub proof fn the_cap_never_moves_the_wrong_way(
       and (separation < before.separation or next >= cap.speed())
   }
 
-  if separation <= before.separation { more_room_is_never_slower(envelope, now, before) }
-  if separation >= before.separation { more_room_is_never_slower(envelope, before, now) }
+  // The ordinary cap moves the right way.
+  if separation <= before.separation {
+    more_room_is_never_slower(envelope, now, before)
+  } else {
+    more_room_is_never_slower(envelope, before, now)
+  }
 }
