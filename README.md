@@ -1,5 +1,5 @@
 # speedcap
-Speed caps for mobile robots that share a floor with people. You load a table of measured stopping distances and times. Motion code then asks for the fastest allowed speed, given how fast a person may approach, and gets either a cap to pass to the drive or a refusal, which means "stand still". Both name the measurement that blocked a faster speed.
+Speed caps for mobile robots that share a floor with people. You load a table of measured stopping distances and times. Motion code then asks for the fastest allowed speed, given how fast a person may approach, and gets either a cap to pass to the drive or a refusal, which means "stand still". Both name the measurement that blocked a faster speed. If your readings jitter, a steady check keeps the cap from wandering with them.
 
 Add it to a Stet program with `stet add DIR acme/speedcap`, where DIR is this folder and `acme` is a scope of your choice. It needs no permissions.
 
@@ -36,9 +36,10 @@ demo/main.stet has the drive behind a port. Build it with `stet build demo/main.
 | `Envelope.new(rows, tolerance)` | Loads a table, in any order, with a speed tolerance in mm/s. All, some or none of the rows may give a `time`, from the stop command to standstill. It fails if there are no rows, or a payload was only measured at 0 mm/s. |
 | `envelope.stopping_distance(speed)` | Returns the envelope at a speed, or none above the fastest that every payload was measured at. |
 | `envelope.stopping_time(speed)` | Returns the stopping time at a speed, or none above that same speed or if any row lacks a time. |
-| `fastest_allowed(envelope, conditions)` | Returns `:granted(cap)`, or `:refused(refusal)` if not even 1 mm/s passes. |
+| `fastest_allowed(envelope, conditions)` | The ordinary check. Returns `:granted(cap)` for the fastest speed that passes, or `:refused(refusal)` if not even 1 mm/s does. |
+| `steady_allowed(envelope, conditions, held, band)` | The steady check. Returns the ordinary answer, but keeps the held cap's speed if the ordinary cap is above that by no more than the band, in mm/s. `held` may be none. |
 | `cap.speed()`, `cap.conditions()` | The cap, and what it was checked against. |
-| `cap.limit()` | `:too_close(rows)` if a faster stop wouldn't fit, or `:end_of_table(row)` if that row's payload was measured no faster. |
+| `cap.limit()` | `:too_close(rows)` if a faster stop wouldn't fit, `:end_of_table(row)` if that row's payload was measured no faster, or `:kept_steady(speed)` if the steady check kept the held speed where the ordinary one would have granted that speed. |
 | A refusal | `:too_close(shortfall)`, or `:missing_time(row)` if the approach speed is above 0 and that row has no time. Then no separation would get a cap. |
 | `shortfall.blocked_by`, `shortfall.needed_separation` | The rows that blocked moving, and the least separation that would get a cap. |
 | `rows.for_distance`, `rows.for_time` | The row that sets the stopping distance, and the one that sets the stopping time, which is none at an approach speed of 0. |
@@ -53,6 +54,41 @@ A speed passes if these three together fit in the separation minus the margin:
 
 The approach speed has no default. At 0 the person is taken to stand still, and the table needs no times. Above 0, every row needs one.
 
+## Keeping the cap steady
+With the example's person at 2,000 mm, read to within 25 mm, the ordinary cap wanders between 608 and 631 mm/s. To stop the drive from following it, give the steady check the cap that you now hold, and a band:
+
+```stet
+import acme/speedcap { Conditions, Envelope, SpeedCap, steady_allowed }
+
+fn control_loop(envelope: Envelope, readings: [Int]) {
+  var held: SpeedCap? = none
+  for separation in readings {
+    conditions = Conditions { separation, reaction_ms: 120, margin: 500, approach_speed: 1600 }
+    match steady_allowed(envelope, conditions, held, band: 30) {
+      :granted(cap) => {
+        drive(cap)
+        held = cap
+      }
+      :refused(refusal) => {
+        Console.print("stop: {refusal}")
+        held = none
+      }
+    }
+  }
+}
+```
+
+Readings of 2000, 2040, 2060, 2080 and 2070 get caps of 620, 620, 620, 657 and 652.
+- **A rise** is held back until the ordinary cap is more than the band above the held speed. The band isn't measured from the last reading, so a slow drift still gets through.
+- **A fall or a refusal gets through at once, whatever the band,** since the held speed no longer passes. So under jitter the cap steps down to the one for the closest reading, which is 608 mm/s in the example, and stays there.
+
+A kept cap is a new one, which passed the check for this call's envelope and conditions, and reports those conditions. So the held cap may come from any earlier check, with other conditions or another table.
+
+## Choosing a band
+**Set the band to at least the spread of the ordinary caps while a person stays at one distance.** Ask `fastest_allowed` at the closest and the farthest reading that your sensor would give, and subtract. In the example that's 631 - 608 = 23 mm/s, so 30 leaves some to spare. Try several distances, since the spread depends on the table: at 1,650 mm the same noise moves the cap by 113 mm/s. A narrower band lets some of the jitter through, and at 0 the two checks agree.
+
+A wider band costs speed, and never safety. The machine may stay up to the band below the ordinary cap for as long as the readings last, even at a crawl or with nobody near. To let it catch up, ask once with no held cap.
+
 ## Choosing a tolerance
 Repeats of a run never reach quite the same speed, and the rows can't say which runs are repeats. So **set the tolerance to the widest spread of speeds among one run's repeats.** If they reached 985, 992 and 1,003 mm/s, that's 18. A stop then also counts at each speed where its payload was measured, up to that much slower. There's no default, and at 0 only equal speeds are repeats. If in doubt, go higher, since that never raises a cap.
 
@@ -63,7 +99,7 @@ Each payload gets its own curve, of straight lines from standing still through a
 
 The stopping time is built in the same way from the rows' times, so the longest time and the longest stop needn't come from one row or payload. But it doesn't start from 0, since brakes take time to bite at any speed. Below a payload's slowest measured speed above 0, its curve is level with its point there, even if it has a row at 0 mm/s. So a slow run with each payload lets the machine creep closer to people.
 
-With 100 rows a check takes about 5 µs. With 10,000 it takes about 1 ms, and loading about 0.3 s. Loading is quadratic, so 100,000 rows take 20 to 40 s. Loading a table with times, and checking for a moving person, each take about twice as long.
+With 100 rows a check takes about 5 µs. With 10,000 it takes about 1 ms, and loading about 0.3 s. Loading is quadratic, so 100,000 rows take 20 to 40 s. Loading a table with times, and checking for a moving person, each take about twice as long. The steady check takes as long as the ordinary one.
 
 ## Limits
 - **The lines are only safe if real stopping distances and times don't bulge above them.** Those of steady braking don't. Times can if the brakes build up slowly, so then measure at more speeds.
@@ -78,13 +114,13 @@ fn drive_accepts(own: Envelope, cap: SpeedCap) -> Bool {
 ```
 
 ## What's proved
-For every table, every tolerance and all conditions (proved.stet, order.stet, and the claims beside the code):
+For every table, every tolerance and all conditions (proved.stet, order.stet, and the claims beside the code). In this list, a cap or a refusal is the ordinary check's, unless it says otherwise:
 - The envelope is exactly the one described above: the first whole millimetre on or above every payload's curve. It exists for just the speeds that every payload's measurements reach, and no cap is faster.
 - Over those speeds, it never decreases, and is never below a stop that was measured at that speed or a lower one. Nor is it below the exact line between one payload's neighbouring speeds, or from standing still to its slowest.
 - From a speed where a payload was measured, it's never below a stop that this payload made from up to the tolerance faster, and a cap of that speed or more leaves room for that stop.
 - The stopping time is exactly the one described above too. It exists for just the same speeds, and only if every row has a time. It never decreases, and is never below a time that was measured at that speed or a lower one, or at a payload's slowest speed above 0. It keeps to the same rules for lines between measured speeds, and for repeats.
 - At a granted cap, and at every speed below it, the reaction distance, the envelope's stopping distance and the person's travel together never exceed the separation minus the margin. So a cap leaves room for the longest stop and the longest time that were measured at or below it, both at once.
-- Every cap, whichever of the package's functions made or changed it, is above 0 and passes that check, for the conditions that it reports and an envelope that the function has to name. `fastest_allowed` names the one that you gave it.
+- Every cap, whichever of the package's functions made or changed it, is above 0 and passes that check, for the conditions that it reports and an envelope that the function has to name. Both checks name the one that you gave them.
 - The cap is the fastest speed that passes, and there's a refusal only if no speed above 0 does. A refusal's needed separation is exact. The refusal is for a missing time just when the approach speed is above 0 and some row lacks one.
 - A larger separation never yields a lower cap, or a refusal in place of a cap.
 - A faster person never yields a higher cap, or a cap in place of a refusal.
@@ -93,12 +129,20 @@ For every table, every tolerance and all conditions (proved.stet, order.stet, an
 - A cap or a refusal names the rows of the table that NOTES.md says it should, for distance, for time or for a missing time, including on a tie.
 - A table is rejected just for the two reasons above. The error says which, and `:never_moved` names a payload that was only measured at 0 mm/s.
 - Reordering the rows, or giving one twice, changes no envelope, stopping time, cap, refusal, named row or error.
-- Loading and checking always finish, and never panic.
+- Loading and both checks always finish, and never panic.
+
+For the steady check, with any held cap and any band as well (steady.stet):
+- It keeps the held speed just when that differs from the ordinary cap by 1 mm/s up to the band, and still passes. The limit then gives the ordinary speed. Any other answer is the ordinary one, and every cap reports this call's conditions.
+- Its cap is never above the ordinary one, or more than the band below it. At a band of 0 the two checks agree.
+- It refuses just when the ordinary check does, and with the same refusal.
+- Its cap, and every speed below it, passes the check. So it leaves room for the longest stop and the longest time that were measured at or below it, both at once.
+- With the same held cap and band, a larger separation never yields a lower cap, or a refusal in place of a cap. A faster person, a larger tolerance or another payload's rows never yield a higher cap, or a cap in place of a refusal.
+- If you hold its last cap and only the separation changes, the next cap is no higher if the person came closer, and no lower if they moved away.
 
 The proofs stop at the rows and the conditions that you pass in. They say nothing of how a real machine stops, of how fast a real person moves, of whether a reading is fresh, or of what your drive does with a cap. They take the curves from curves.stet, which defines them from the rows and shares no code with the package.
 
 The compiler rejects motion code that builds, alters or decodes a cap, or takes one from a port. It can only get an envelope from `Envelope.new`, and can't alter that either. test/forgery.sh tries each.
 
-Inside the package, only `fastest_allowed` makes a cap. A function that's added later and hands out a speed that doesn't pass fails the proofs, and test/unchecked_caps.sh tries several. A reviewer still has two things to look for. Like motion code, such a function could check a speed against a table or conditions that it made up. And a generic function isn't proved for every type and array size, so one that raises a cap for only some of them can get through.
+Inside the package, only `fastest_allowed` and `steady_allowed` make a cap. A function that's added later and hands out a speed that doesn't pass fails the proofs, and test/unchecked_caps.sh tries several. A reviewer still has two things to look for. Like motion code, such a function could check a speed against a table or conditions that it made up. And a generic function isn't proved for every type and array size, so one that raises a cap for only some of them can get through.
 
-These are only tested: the wording of messages, that rows and readings can be passed from other languages, and that a machine which brakes steadily stops in time at speeds that nobody measured, for a person who stands or walks. The running times above were measured by hand. The ranges of the numbers that you pass in are checked at run time, and no other rule above relies on such a check.
+These are only tested: the wording of messages, that the steady cap settles under jitter, that rows and readings can be passed from other languages, and that a machine which brakes steadily stops in time at speeds that nobody measured, for a person who stands or walks. The running times above were measured by hand. The ranges of the numbers that you pass in are checked at run time, and no other rule above relies on such a check.

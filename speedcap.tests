@@ -342,6 +342,12 @@ test "the band is measured from the held speed, so a slow drift gets through" {
   ]
 }
 
+test "README.md's control loop gets its caps, and its advice on a band adds up" {
+  expect follow([2000, 2040, 2060, 2080, 2070]).map(answer => answer.0) == [620, 620, 620, 657, 652]
+  expect example_cap(2025).speed() == 631 and example_cap(1975).speed() == 608
+  expect example_cap(1675).speed() - example_cap(1625).speed() == 113
+}
+
 test "with a band as wide as the jitter, the cap only falls, and settles on the closest reading" {
   var rng = random.new(1)
   readings = List.filled_by(1000, _ => 1975 + rng.below(51))
