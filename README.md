@@ -80,7 +80,7 @@ fn control_loop(envelope: Envelope, readings: [Int]) {
 
 Readings of 2000, 2040, 2060, 2080 and 2070 get caps of 620, 620, 620, 657 and 652.
 - **A rise** is held back until the ordinary cap is more than the band above the held speed. The band isn't measured from the last reading, so a slow drift still gets through.
-- **A fall or a refusal gets through at once, whatever the band,** since the held speed no longer passes. So under jitter the cap steps down to the one for the closest reading, which is 608 mm/s in the example, and stays there.
+- **A fall or a refusal gets through at once, whatever the band,** since the held speed no longer passes. So under jitter the cap steps down to the one for the closest reading, which is 608 mm/s in the example, and stays there. But if some of the readings get a refusal, the machine keeps stopping and starting, at any band.
 
 A kept cap is a new one, which passed the check for this call's envelope and conditions, and reports those conditions. So the held cap may come from any earlier check, with other conditions or another table.
 
@@ -104,7 +104,7 @@ With 100 rows a check takes about 5 µs. With 10,000 it takes about 1 ms, and lo
 ## Limits
 - **The lines are only safe if real stopping distances and times don't bulge above them.** Those of steady braking don't. Times can if the brakes build up slowly, so then measure at more speeds.
 - **Your margin still has to cover what the check doesn't count.** That's the sensor's error, how far a person can reach or lean past where they were seen, any part of the machine or its load that sticks out, and the gap that you want left at standstill. It also has to cover any movement that's faster than the approach speed, which at 0 is all of the person's movement.
-- **The table and the conditions are trusted, and a cap carries neither its table nor its age.** Motion code that loads made-up rows gets a real cap, as fast as it likes, and it can reuse an old cap. A drive with an envelope of its own can ask again with the cap's conditions, and compare, as below. That catches a made-up table, but not a made-up or stale reading. The drive should also check that the cap's margin and approach speed are no less than its own.
+- **The table and the conditions are trusted, and a cap carries neither its table nor its age.** Motion code that loads made-up rows gets a real cap, as fast as it likes, and it can reuse an old cap. A drive with an envelope of its own can ask again with the cap's conditions, and compare, as below. That catches a made-up table, but not a made-up or stale reading. The sample takes the cap's conditions on trust, so the drive should also check that their reaction time, margin and approach speed are no less than its own.
 - **A host in C can overwrite a cap or an envelope that it holds,** and nothing tests what it hands back. It can hold one if you wrap it in a handle of your own, or mark this package `trusted`. So have a host pass rows and readings, and keep envelopes and caps on the Stet side, as test/hosts.sh does for Python.
 
 ```stet
@@ -114,35 +114,50 @@ fn drive_accepts(own: Envelope, cap: SpeedCap) -> Bool {
 ```
 
 ## What's proved
-For every table, every tolerance and all conditions (proved.stet, order.stet, and the claims beside the code). In this list, a cap or a refusal is the ordinary check's, unless it says otherwise:
-- The envelope is exactly the one described above: the first whole millimetre on or above every payload's curve. It exists for just the speeds that every payload's measurements reach, and no cap is faster.
-- Over those speeds, it never decreases, and is never below a stop that was measured at that speed or a lower one. Nor is it below the exact line between one payload's neighbouring speeds, or from standing still to its slowest.
-- From a speed where a payload was measured, it's never below a stop that this payload made from up to the tolerance faster, and a cap of that speed or more leaves room for that stop.
-- The stopping time is exactly the one described above too. It exists for just the same speeds, and only if every row has a time. It never decreases, and is never below a time that was measured at that speed or a lower one, or at a payload's slowest speed above 0. It keeps to the same rules for lines between measured speeds, and for repeats.
-- At a granted cap, and at every speed below it, the reaction distance, the envelope's stopping distance and the person's travel together never exceed the separation minus the margin. So a cap leaves room for the longest stop and the longest time that were measured at or below it, both at once.
-- Every cap, whichever of the package's functions made or changed it, is above 0 and passes that check, for the conditions that it reports and an envelope that the function has to name. Both checks name the one that you gave them.
-- The cap is the fastest speed that passes, and there's a refusal only if no speed above 0 does. A refusal's needed separation is exact. The refusal is for a missing time just when the approach speed is above 0 and some row lacks one.
-- A larger separation never yields a lower cap, or a refusal in place of a cap.
-- A faster person never yields a higher cap, or a cap in place of a refusal.
-- A larger tolerance never yields a higher cap, or a cap in place of a refusal. It changes neither the row that ends the table nor an error.
-- No payload gets a higher cap than a table of just its own rows would give it, at the same tolerance.
-- A cap or a refusal names the rows of the table that NOTES.md says it should, for distance, for time or for a missing time, including on a tie.
-- A table is rejected just for the two reasons above. The error says which, and `:never_moved` names a payload that was only measured at 0 mm/s.
-- Reordering the rows, or giving one twice, changes no envelope, stopping time, cap, refusal, named row or error.
-- Loading and both checks always finish, and never panic.
+These hold for every table, every tolerance and all conditions. The claims are in proved.stet, order.stet and steady.stet, and beside the code.
 
-For the steady check, with any held cap and any band as well (steady.stet):
-- It keeps the held speed just when that differs from the ordinary cap by 1 mm/s up to the band, and still passes. The limit then gives the ordinary speed. Any other answer is the ordinary one, and every cap reports this call's conditions.
-- Its cap is never above the ordinary one, or more than the band below it. At a band of 0 the two checks agree.
+The envelope and the stopping time:
+- Both are exactly as "The envelope" describes them, rounded up to a whole millimetre or millisecond. The claims take those curves from curves.stet, which shares no code with the package.
+- The envelope exists for just the speeds that every payload's measurements reach. So does the stopping time, if every row has a time.
+- Neither decreases as speed rises, or is below a stop that was measured at that speed or a lower one.
+- Neither is below the straight line between one payload's neighbouring speeds. Nor is the envelope below the line from standing still to a payload's slowest run, or the time ever below that of its slowest run above 0 mm/s.
+- At a speed where a payload was measured, neither is below a stop that this payload made from up to the tolerance faster. So a cap of that speed or more leaves room for that stop.
+- A table is rejected only if it's empty, or a payload was only measured at 0 mm/s. The error says which, and names such a payload. The tolerance changes neither that error nor the row that ends the table.
+
+Both checks, where a rule that compares two steady answers keeps the same held cap and band:
+- A cap is above 0, and reports the conditions that you gave. It and every speed below it pass "The check", for those conditions and your envelope.
+- So a cap leaves room for the longest stop and the longest time that were measured at or below it, both at once.
+- No payload gets a cap above its own fastest run.
+- A larger separation never yields a lower cap, or a refusal in place of a cap.
+- A faster person or a larger tolerance never yields a higher cap, or a cap in place of a refusal.
+- No payload gets a higher cap than a table of just its own rows would give it, at the same tolerance.
+- Given numbers that are in range, loading and both checks always finish, and never panic.
+
+The ordinary check:
+- Its cap is the fastest speed that passes, and it only refuses if no speed above 0 does.
+- It refuses for a missing time just when the approach speed is above 0 and some row lacks one. Any other refusal gives exactly the least separation that would get a cap.
+- A cap or a refusal names the rows that NOTES.md says it should, including on a tie.
+- Reordering the rows, or giving one twice, changes no envelope, stopping time, cap, refusal, named row or error.
+
+The steady check, with any held cap and any band:
+- It keeps the held speed just when the ordinary cap is above that by no more than the band. The limit then gives the ordinary speed. Any other answer is the ordinary one.
+- So its cap is never above the ordinary one, or more than the band below it, and at a band of 0 the two checks agree.
 - It refuses just when the ordinary check does, and with the same refusal.
-- Its cap, and every speed below it, passes the check. So it leaves room for the longest stop and the longest time that were measured at or below it, both at once.
-- With the same held cap and band, a larger separation never yields a lower cap, or a refusal in place of a cap. A faster person, a larger tolerance or another payload's rows never yield a higher cap, or a cap in place of a refusal.
 - If you hold its last cap and only the separation changes, the next cap is no higher if the person came closer, and no lower if they moved away.
 
-The proofs stop at the rows and the conditions that you pass in. They say nothing of how a real machine stops, of how fast a real person moves, of whether a reading is fresh, or of what your drive does with a cap. They take the curves from curves.stet, which defines them from the rows and shares no code with the package.
+Who can make a cap:
+- The compiler rejects motion code in Stet that builds, alters or decodes a cap, or takes one from a port. That code can only get an envelope from `Envelope.new`, and can't alter that either. test/forgery.sh tries each. A host in C isn't held to this, as "Limits" says.
+- Inside the package, only the two checks make a cap. If a function is added that hands out a speed which doesn't pass, the proofs fail, and test/unchecked_caps.sh tries several. Two kinds can still get through, so a reviewer has to look for them: one that checks against a table or conditions that it made up, and a generic one that raises a cap for only some types or array sizes.
 
-The compiler rejects motion code that builds, alters or decodes a cap, or takes one from a port. It can only get an envelope from `Envelope.new`, and can't alter that either. test/forgery.sh tries each.
+## What isn't proved
+The proofs stop at the rows and the conditions that you pass in. They say nothing of how a real machine stops, of how fast a real person moves, of whether a reading is fresh, or of what your drive does with a cap.
 
-Inside the package, only `fastest_allowed` and `steady_allowed` make a cap. A function that's added later and hands out a speed that doesn't pass fails the proofs, and test/unchecked_caps.sh tries several. A reviewer still has two things to look for. Like motion code, such a function could check a speed against a table or conditions that it made up. And a generic function isn't proved for every type and array size, so one that raises a cap for only some of them can get through.
+**Ranges are checked at run time, and a number out of range gets neither a cap nor a refusal.** In Stet your own code panics, and Python raises an error. A negative approach speed is out of range, so pass 0 or more even for a person who walks away. No other rule above relies on a check at run time.
 
-These are only tested: the wording of messages, that the steady cap settles under jitter, that rows and readings can be passed from other languages, and that a machine which brakes steadily stops in time at speeds that nobody measured, for a person who stands or walks. The running times above were measured by hand. The ranges of the numbers that you pass in are checked at run time, and no other rule above relies on such a check.
+These are only tested:
+- The wording of messages.
+- That the steady cap settles under jitter, if the band is wide enough and no reading gets a refusal.
+- That rows and readings can be passed from other languages.
+- That a machine which brakes steadily stops in time at speeds that nobody measured, for a person who stands or walks.
+
+The running times above were measured by hand.
