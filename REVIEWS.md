@@ -26,3 +26,25 @@ These look deliberate, but could hurt a user. The table and conditions are those
 6. **Stops between measured speeds are taken to lie on the line.** With just the two loaded rows, at a tolerance of 0, a separation of 2,280 mm gets 752 mm/s. If the machine really needs 340 mm and 800 ms from 750 mm/s, where the line has 720 ms, only 702 is safe.
 7. **A host in C can raise a cap.** With a `Cart` handle like the one in test/hosts.sh, overwriting the 1000s in its private words with 9000 got a cap of 9,000 mm/s, from a table that ends at 1,000.
 8. **A generic function that's added to the package could raise a cap.** In a copy, one that sets 9,000 mm/s only for an array of 77 bytes passed `stet prove`. The package has no generic function today.
+
+## 2027-01-07, a second review, at 6b9d022
+No new bug was found. The slow load above is still open. There are five more gaps for the owner, and the first three can bring a moving machine inside the margin.
+
+### What was tried
+- Callers in Go and Rust, which the last review didn't run. On 20,000 random tables, Go gave the same caps, refusals, errors and messages as Python, with ties, the largest values and separations within 1 mm of a known answer. Rust got the caps of README.md's control loop.
+- The package's tests as JavaScript, as Wasm and optimized. All 80 passed each time. No caller in JavaScript, Swift or Kotlin was run.
+- From Go: editing the rows after loading, editing an answer, a failed reload, a rejected reading between good ones, and seven threads asking while another swaps the table. No cap was wrong.
+- From Python: fractions, infinity, NaN, none and numbers beyond 64 bits. Each was rejected.
+- Releasing the package, and README.md's example as a user's program, with and without `must` lines.
+- 12 more attempts to alter or make a cap or an envelope, such as by a swap, a pattern, a constant or a port's failure. None compiled. Nor did a false claim in the caller get a negative margin through.
+- Times for 100 and 10,000 rows that all tie, are level, fall or are reversed, at tolerances of 0, 20 and 1,000,000,000. No load took over 0.9 s, and no check over 7 ms.
+- A simulated machine that follows its caps as a person walks up to it.
+
+### For the owner to decide
+The table and conditions are again those of README.md's example. In 9 and 10 the machine starts at 1,000 mm/s, about 4 m from the person. It takes 120 ms to react and 120 ms for its brakes to bite, and then slows at 1,250 mm/s², which gives exactly the table's two loaded rows. If it's told to stop as soon as a cap is below its speed, it ends 500 mm from the person, as it should.
+
+9. **A machine that slows down to each new cap ends inside the margin.** A cap is safe for a machine that's already at or below it, but the check doesn't know how fast the machine is going. README.md's loop passes each lower cap to the drive, and only stops on a refusal. With a reading every millisecond and full braking down to each cap, the machine stopped 466 mm from the person, with either check. If it slows to a cap at half that rate, and brakes fully on a refusal, **the person meets it while it's still moving,** at 84 mm/s. README.md leaves the drive out of what's proved, but doesn't say what a drive has to do. Should a cap below the present speed count as a stop command?
+10. **Nothing says to count the time between readings.** SPEC.md calls the input "the sensor's reaction time", and README.md's list of what the margin has to cover leaves that time out too. With a reading every 100 ms, a machine that stops as soon as a cap is below its speed ended as close as 240 mm. Passing a reaction time of 220 in place of 120 brought that back to 500. Should README.md say what the reaction time has to include?
+11. **In Go and C, an approach speed that's left out is 0.** README.md says that it has no default, and Stet and Python do insist on it. But Go's `Conditions{Separation: 1200, ReactionMs: 120, Margin: 500}` gets 1,000 mm/s, where 1,600 mm/s of approach gets the refusal that needs 1,526 mm. C does the same, and neither `go vet` nor `gcc -Wall -Wextra` warns. The package can't tell that 0 from one that was meant. Should a caller have to say that the person stands still?
+12. **A row that no machine could have measured loads, and raises the cap.** With each time given in seconds and rounded up to 1, a person at 1,400 mm gets 1,000 mm/s in place of a refusal. With 92 or 0 typed for the last row's 920 ms, the cap at 2,000 mm is 804 in place of 620. Each has a stop that's far longer than its speed times its time. README.md says that the table is trusted, but should loading refuse such a row?
+13. **A program that says `must not panic` can't be released with this package.** With that line above README.md's example, `stet release` fails, saying that `new` and `fastest_allowed` may panic, even if the package is marked `trusted`. Neither does panic, and `claim never panics` in the caller's `main` is proved and released. But a control loop is a likely place for that line, and README.md, which says that these calls never panic, gives no warning. Should it work, or should README.md give the claim?
