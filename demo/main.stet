@@ -1,6 +1,6 @@
 // A warehouse cart slows down as a person walks up to it.
 
-import speedcap { Conditions, Envelope, Measurement, SpeedCap, fastest_allowed }
+import speedcap { Answer, Conditions, Envelope, Measurement, SpeedCap, fastest_allowed }
 
 // The drive takes a SpeedCap and not a number, so motion code has to go through the check.
 port Drive {
@@ -21,31 +21,21 @@ const trials: List<Measurement> = [
 // In mm/s.
 const walking_speed = 1600
 
-fn on_reading(envelope: Envelope, separation: Int) {
-  Console.print("person at {separation} mm")
-  conditions = Conditions {
-    separation,
-    reaction_ms: 120,
-    margin: 500,
-    approach_speed: walking_speed,
-  }
+fn conditions_at(separation: Int) -> Conditions {
+  Conditions { separation, reaction_ms: 120, margin: 500, approach_speed: walking_speed }
+}
 
-  match fastest_allowed(envelope, conditions) {
+fn obey(answer: Answer) {
+  match answer {
     :granted(cap) => Drive.limit_to(cap)
-    :refused(refusal) => {
-      Drive.stop()
-      Console.print("  {refusal}")
-    }
+    :refused(_) => Drive.stop()
   }
 }
 
 type PrintedDrive {}
 
 PrintedDrive is Drive {
-  fn limit_to(self, cap: SpeedCap) {
-    Console.print("  drive: at most {cap.speed()} mm/s")
-    Console.print("  {cap.limit()}")
-  }
+  fn limit_to(self, cap: SpeedCap) { Console.print("  drive: at most {cap.speed()} mm/s") }
 
   fn stop(self) { Console.print("  drive: stop") }
 }
@@ -53,6 +43,14 @@ PrintedDrive is Drive {
 fn main() {
   envelope = Envelope.new(trials, tolerance: 20)
   with Drive = PrintedDrive {} {
-    for separation in [5000, 3400, 1650, 1000] { on_reading(envelope, separation) }
+    for separation in [5000, 3400, 1650, 1000] {
+      Console.print("person at {separation} mm")
+      answer = fastest_allowed(envelope, conditions_at(separation))
+      obey(answer)
+      match answer {
+        :granted(cap) => Console.print("  {cap.limit()}")
+        :refused(refusal) => Console.print("  {refusal}")
+      }
+    }
   }
 }
