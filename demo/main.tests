@@ -1,3 +1,4 @@
+import speedcap { steady_allowed }
 import system { FakeLog, FakeStdout }
 
 test "the cart slows down and then stops" {
@@ -21,4 +22,103 @@ test "the cart slows down and then stops" {
       drive: stop
       moving needs 1526 mm of separation, given the stop of {slow} for distance, and of {slow} for time
     """
+}
+
+// README.md's table.
+fn example() -> Envelope {
+  Envelope.new(trials.filter(run => run.speed <= 1000), tolerance: 20)
+}
+
+// A simulated machine. Its brakes give exactly the two loaded rows of README.md's table.
+data Machine {
+  between_readings_ms: Int,
+  to_stop_command_ms: Int,
+  to_bite_ms: Int = 120,
+  // These are in mm/s². The second is how fast it changes speed when it isn't told to stop.
+  braking: Int = 1250,
+  throttle: Int = 1250,
+}
+
+// Its drive does just what it was last told. Speeds are in µm/s, which is nanometres a millisecond.
+type SimulatedDrive { machine: Machine, speed: Int, limit: Int, bites_in_ms: Int? = none }
+
+SimulatedDrive is Drive {
+  fn limit_to(edit self, cap: SpeedCap) {
+    @limit = 1000 * cap.speed()
+    @bites_in_ms = none
+  }
+
+  fn stop(edit self) { @bites_in_ms = @bites_in_ms else @machine.to_bite_ms }
+}
+
+// For some time, the machine tries to go at one speed, and the person comes closer at another.
+data Leg { ms: Int, wanted: Int, walk: Int }
+
+// Runs for a millisecond, and returns how many nanometres the gap has closed by its end, or by the
+// moment that the machine comes to rest.
+fn SimulatedDrive.advance(edit self, leg: Leg) -> Int {
+  before = @speed
+  if @bites_in_ms is some(ms) {
+    if ms > 0 { @bites_in_ms = ms - 1 } else { @speed = max(before - @machine.braking, 0) }
+  } else {
+    target = min(1000 * leg.wanted, @limit)
+    @speed = target.clamp(before - @machine.throttle, before + @machine.throttle)
+  }
+
+  closed = (before + @speed) / 2 + 1000 * leg.walk
+  if @bites_in_ms is not none and before > 0 and @speed == 0 {
+    closed * before / @machine.braking
+  } else {
+    closed
+  }
+}
+
+type Check = ordinary | steady
+
+// Drives a machine as the demo does. Returns the least separation at which it was still moving, in
+// millimetres, rounded down.
+fn closest(
+  machine: Machine,
+  envelope: Envelope,
+  check: Check,
+  speed: Int,
+  start: Int,
+  legs: [Leg],
+) -> Int {
+  var drive = SimulatedDrive { machine, speed: 1000 * speed, limit: 1000 * speed }
+  var held: SpeedCap? = none, gaps: List<Int> = [1_000_000 * start], least = gaps[0]
+  for leg in legs {
+    for _ in 0..leg.ms {
+      now = gaps.size - 1
+      taken = now - machine.to_stop_command_ms
+      if taken >= 0 and taken % machine.between_readings_ms == 0 {
+        conditions = conditions_at(gaps[taken].floor_div(1_000_000))
+        answer = match check {
+          :ordinary => fastest_allowed(envelope, conditions)
+          :steady => steady_allowed(envelope, conditions, held, band: 30)
+        }
+
+        held = if answer is :granted(cap) { cap } else { none }
+        with Drive = edit drive { obey(answer) }
+      }
+
+      was_moving = drive.speed > 0
+      gap = gaps[now] - drive.advance(leg)
+      gaps.push(gap)
+      if was_moving or drive.speed > 0 { least = min(least, gap) }
+    }
+  }
+
+  least.floor_div(1_000_000)
+}
+
+// The person walks straight at the machine, for long enough to reach it.
+fn head_on(machine: Machine, check: Check, speed: Int, start: Int) -> Int {
+  leg = Leg { ms: 1000 * start / walking_speed, wanted: speed, walk: walking_speed }
+  closest(machine, example(), check, speed, start, [leg])
+}
+
+test "a machine that can only slow gently to a new cap still keeps the margin" {
+  machine = Machine { between_readings_ms: 1, to_stop_command_ms: 119, throttle: 625 }
+  expect head_on(machine, each(Check.all), speed: 1000, start: 4000) >= 500
 }
