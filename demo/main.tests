@@ -122,3 +122,47 @@ test "a machine that can only slow gently to a new cap still keeps the margin" {
   machine = Machine { between_readings_ms: 1, to_stop_command_ms: 119, throttle: 625 }
   expect head_on(machine, each(Check.all), speed: 1000, start: 4000) >= 500
 }
+
+// The row that a trial at this speed would give, rounded up.
+fn Machine.measure(self, speed: Int) -> Measurement {
+  distance = (2 * @braking * @to_bite_ms * speed + 1000 * speed * speed).ceil_div(2000 * @braking)
+  Measurement { speed, payload: 0, distance, time: @to_bite_ms + (1000 * speed).ceil_div(@braking) }
+}
+
+// Generated numbers lean toward small ones, so these are in coarse steps.
+type Step = Int where 0 <= it <= 10
+type Steps = List<Step> where it.size <= 4
+type Trip = List<(Step, Step, Step)> where it.size <= 6
+
+test "however a machine and a person move, it's never moving inside the margin" (
+  timing: Step,
+  brakes: (Step, Step, Step),
+  measured: Steps,
+  trip: Trip,
+  start: u8,
+) {
+  machine = Machine {
+    between_readings_ms: 1 + 11 * timing,
+    to_stop_command_ms: 119 - 11 * timing,
+    to_bite_ms: 30 * brakes.0,
+    braking: 1250 + 250 * brakes.1,
+    throttle: 250 + 400 * brakes.2,
+  }
+
+  rows = (measured + [9]).map(step => machine.measure(100 + 100 * step))
+
+  // The person may pause or back away, but in the end walks right up to the machine.
+  var legs = trip.map(((ms, wanted, walk)) => Leg {
+    ms: 70 * ms,
+    wanted: 1200 - 120 * wanted,
+    walk: 1600 - 320 * walk,
+  })
+
+  separation = 4000 + Int(start)
+  walked = legs.sum(leg => leg.ms * leg.walk)
+  rest = max(1000 * separation - walked, 0) / walking_speed
+  legs.push(Leg { ms: rest, wanted: 1200, walk: walking_speed })
+
+  envelope = Envelope.new(rows, tolerance: 20)
+  expect closest(machine, envelope, each(Check.all), speed: 0, separation, legs) >= 500
+}
