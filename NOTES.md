@@ -2,6 +2,7 @@
 
 ## Open questions
 - **Is it enough that the steady check only holds back a rise?** Its ticket keeps the held speed whenever the ordinary cap is within the band, above or below. But a speed above the ordinary cap doesn't pass, so keeping it would break rules 1 and 5, and could break 6. In README.md's example, 620 mm/s needs 1,999 mm, and a band of 30 would have kept it down to 1,935 mm. So when the ordinary cap is below the held speed, the answer is the ordinary one, at any band. None of the ticket's cases is affected, and jitter still settles, on the cap for the closest reading.
+- **Is it right to ask a slowing machine for its fastest speed since the reading?** The ticket for the stop rule compares a cap with the present speed. But a machine that slows by itself, and gets down to a cap just as it arrives, has gone further than that cap allows for. One such machine stopped at 495 mm, which breaks rule 14. So README.md counts the fastest speed since the reading was taken as the present speed. The two are the same unless the machine is slowing.
 
 ## Rules that must always hold
 Each holds at every tolerance and every approach speed, and for the steady check with any held cap and band. A rule that compares two answers changes one input and keeps the others, including the held cap and the band.
@@ -18,6 +19,7 @@ Each holds at every tolerance and every approach speed, and for the steady check
 11. A faster person never yields a higher cap, or a cap in place of a refusal.
 12. A steady cap is never above the ordinary one, and never further than the band below it, so at a band of 0 the two checks agree.
 13. The steady check refuses just when the ordinary one does, and with the same refusal.
+14. A machine that brakes steadily as its table says, and is driven as README.md says, stops no nearer than the margin to a person who keeps to the approach speed. README.md's samples and the demo drive it that way.
 
 ## Other rules
 - The answer is a cap whenever some speed of 1 mm/s or more passes, and otherwise a refusal, which means "stand still". There's no cap of 0. Both name the measurement that blocked a faster speed, except that a cap which was kept steady gives the ordinary check's speed instead.

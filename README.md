@@ -6,8 +6,23 @@ Add it to a Stet program with `stet add DIR acme/speedcap`, where DIR is this fo
 ```stet
 import acme/speedcap { Conditions, Envelope, Measurement, SpeedCap, fastest_allowed }
 
+type Drive { is_stopping: Bool = false }
+
 // Have your drive take a SpeedCap and never a number, so that the check can't be skipped.
-fn drive(cap: SpeedCap) { Console.print("at most {cap.speed()} mm/s") }
+fn Drive.limit_to(edit self, cap: SpeedCap, present_speed: Int) {
+  // A cap below the present speed is a stop command, and a stop goes on to standstill.
+  if cap.speed() < present_speed.abs() { return @stop("faster than the cap") }
+  if @is_stopping and present_speed != 0 { return @stop("still braking") }
+
+  @is_stopping = false
+  Console.print("at most {cap.speed()} mm/s")
+}
+
+// Brake fully here, as the machine did when its stops were measured.
+fn Drive.stop(edit self, why: Str) {
+  @is_stopping = true
+  Console.print("stop: {why}")
+}
 
 fn main() {
   rows = [
@@ -19,15 +34,21 @@ fn main() {
 
   // The repeats of each run reached speeds within 20 mm/s of each other.
   envelope = Envelope.new(rows, tolerance: 20)
+  var drive = Drive {}
 
   // Ask again with every sensor reading. This person may be walking closer at 1,600 mm/s.
   conditions = Conditions { separation: 2000, reaction_ms: 120, margin: 500, approach_speed: 1600 }
   match fastest_allowed(envelope, conditions) {
-    :granted(cap) => drive(cap)  // This prints "at most 620 mm/s".
-    :refused(refusal) => Console.print("stop: {refusal}")
+    :granted(cap) => drive.limit_to(cap, present_speed: 600)  // This prints "at most 620 mm/s".
+    :refused(refusal) => drive.stop("{refusal}")
   }
 }
 ```
+
+**For a drive, a cap below the machine's present speed is a stop command,** as a refusal is. A cap only leaves room for a machine that's already at or below it, so one that just slows down to each new cap can hit the person. Given the cap above, a drive keeps going at 620 mm/s, and stops at 621.
+- **A stop brakes fully, to standstill,** whatever caps arrive on the way.
+- **A machine that runs right at its cap stops whenever the cap falls,** even by 1 mm/s. To keep moving, run below the cap, and slow down before the cap reaches your speed.
+- **If the machine has slowed since the reading was taken, count the fastest that it has gone since then as its present speed.** It has already covered that ground.
 
 demo/main.stet has the drive behind a port. Build it with `stet build demo/main.stet -o tmp/demo`.
 
@@ -44,7 +65,7 @@ demo/main.stet has the drive behind a port. Build it with `stet build demo/main.
 | `shortfall.blocked_by`, `shortfall.needed_separation` | The rows that blocked moving, and the least separation that would get a cap. |
 | `rows.for_distance`, `rows.for_time` | The row that sets the stopping distance, and the one that sets the stopping time, which is none at an approach speed of 0. |
 
-Values are whole millimetres, millimetres per second and milliseconds. Round stopping distances and times, reaction times, approach speeds and margins up, and measured speeds and separations down. A separation is any Int. The others go from 0 to 1,000,000,000, so check a number from outside with `speedcap.Millimetres.of(n)`, or the same on `MillimetresPerSecond` or `Milliseconds`. A payload is a label in any unit: give all runs with one load the same number.
+Values are whole millimetres, millimetres per second and milliseconds. Round stopping distances and times, reaction times, approach speeds, margins and the machine's present speed up, and measured speeds and separations down. A separation is any Int. The others go from 0 to 1,000,000,000, so check a number from outside with `speedcap.Millimetres.of(n)`, or the same on `MillimetresPerSecond` or `Milliseconds`. A payload is a label in any unit: give all runs with one load the same number.
 
 ## The check
 A speed passes if these three together fit in the separation minus the margin:
@@ -60,17 +81,17 @@ With the example's person at 2,000 mm, read to within 25 mm, the ordinary cap wa
 ```stet
 import acme/speedcap { Conditions, Envelope, SpeedCap, steady_allowed }
 
-fn control_loop(envelope: Envelope, readings: [Int]) {
-  var held: SpeedCap? = none
-  for separation in readings {
+fn control_loop(envelope: Envelope, readings: [(Int, Int)]) {
+  var drive = Drive {}, held: SpeedCap? = none
+  for (separation, present_speed) in readings {
     conditions = Conditions { separation, reaction_ms: 120, margin: 500, approach_speed: 1600 }
     match steady_allowed(envelope, conditions, held, band: 30) {
       :granted(cap) => {
-        drive(cap)
+        drive.limit_to(cap, present_speed)  // This stops a machine that's faster than the cap.
         held = cap
       }
       :refused(refusal) => {
-        Console.print("stop: {refusal}")
+        drive.stop("{refusal}")
         held = none
       }
     }
@@ -78,9 +99,9 @@ fn control_loop(envelope: Envelope, readings: [Int]) {
 }
 ```
 
-Readings of 2000, 2040, 2060, 2080 and 2070 get caps of 620, 620, 620, 657 and 652.
+Separations of 2000, 2040, 2060, 2080 and 2070 get caps of 620, 620, 620, 657 and 652.
 - **A rise** is held back until the ordinary cap is more than the band above the held speed. The band isn't measured from the last reading, so a slow drift still gets through.
-- **A fall or a refusal gets through at once, whatever the band,** since the held speed no longer passes. So under jitter the cap steps down to the one for the closest reading, which is 608 mm/s in the example, and stays there. But if some of the readings get a refusal, the machine keeps stopping and starting, at any band.
+- **A fall or a refusal gets through at once, whatever the band,** since the held speed no longer passes. So under jitter the cap steps down to the one for the closest reading, which is 608 mm/s in the example, and stays there. Each step down stops a machine that's faster than the new cap. And if some of the readings get a refusal, the machine keeps stopping and starting, at any band.
 
 A kept cap is a new one, which passed the check for this call's envelope and conditions, and reports those conditions. So the held cap may come from any earlier check, with other conditions or another table.
 
@@ -159,5 +180,6 @@ These are only tested:
 - That the steady cap settles under jitter, if the band is wide enough and no reading gets a refusal.
 - That rows and readings can be passed from other languages.
 - That a machine which brakes steadily stops in time at speeds that nobody measured, for a person who stands or walks.
+- That a simulated one, driven as documented with either check, is never moving inside the margin. That test runs the demo's code, and test/readme.sh runs the samples above.
 
 The running times above were measured by hand.

@@ -1,7 +1,8 @@
 // Speed caps for mobile robots that share a floor with people, from measured stops.
 //
 // Load a table with `Envelope.new`, and pass it to `fastest_allowed` with each sensor reading.
-// If the readings jitter, use `steady_allowed` instead.
+// If the readings jitter, use `steady_allowed` instead. A refusal is a stop command, and so is a
+// cap below the machine's present speed: brake fully, to standstill.
 
 pub module
 
@@ -94,6 +95,7 @@ sealed Checked to host
 type Grant { speed: MillimetresPerSecond, conditions: Conditions, limit: Limit }
 
 // A speed that passed the separation check. Only `fastest_allowed` and `steady_allowed` make one.
+// It leaves no room to slow down to it, so a machine that's faster has to stop.
 pub type SpeedCap {
   grant: Checked<Grant>,
   // What it was checked against. Only proofs can read this, and it isn't stored.

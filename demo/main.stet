@@ -1,10 +1,15 @@
-// A warehouse cart slows down as a person walks up to it.
+// A warehouse cart stops as a person walks up to it, and then creeps on until they're too close.
 
 import speedcap { Answer, Conditions, Envelope, Measurement, SpeedCap, fastest_allowed }
 
 // The drive takes a SpeedCap and not a number, so motion code has to go through the check.
 port Drive {
+  // The present speed in mm/s, rounded up. If the cart has slowed since the reading was taken, it's
+  // the fastest that it has gone since then.
+  speed() -> Int
   limit_to(cap: SpeedCap)
+
+  // Brakes fully, as in the trials.
   stop()
 }
 
@@ -25,28 +30,47 @@ fn conditions_at(separation: Int) -> Conditions {
   Conditions { separation, reaction_ms: 120, margin: 500, approach_speed: walking_speed }
 }
 
-fn obey(answer: Answer) {
-  match answer {
-    :granted(cap) => Drive.limit_to(cap)
-    :refused(_) => Drive.stop()
+type Cart { is_stopping: Bool = false }
+
+// A cap only leaves room for a cart that's already at or below it. So a lower one is a stop
+// command, as a refusal is, and no later cap takes that back until the cart stands still.
+fn Cart.obey(edit self, answer: Answer) {
+  speed = Drive.speed().abs()
+  if answer is :granted(cap) and speed <= cap.speed() and (speed == 0 or not @is_stopping) {
+    @is_stopping = false
+    Drive.limit_to(cap)
+  } else {
+    @is_stopping = true
+    Drive.stop()
   }
 }
 
-type PrintedDrive {}
+// By the next reading shown, this drive has reached the cap or come to rest. It cruises at up to
+// 1000 mm/s, so that it doesn't have to stop whenever the cap falls.
+type PrintedDrive { speed_now: Int = 0 }
 
 PrintedDrive is Drive {
-  fn limit_to(self, cap: SpeedCap) { Console.print("  drive: at most {cap.speed()} mm/s") }
+  fn speed(self) -> Int { @speed_now }
 
-  fn stop(self) { Console.print("  drive: stop") }
+  fn limit_to(edit self, cap: SpeedCap) {
+    @speed_now = min(cap.speed(), 1000)
+    Console.print("  drive: at most {cap.speed()} mm/s")
+  }
+
+  fn stop(edit self) {
+    Console.print("  drive: stop from {@speed_now} mm/s")
+    @speed_now = 0
+  }
 }
 
 fn main() {
   envelope = Envelope.new(trials, tolerance: 20)
+  var cart = Cart {}
   with Drive = PrintedDrive {} {
-    for separation in [5000, 3400, 1650, 1000] {
+    for separation in [5000, 3400, 2000, 1650, 1000] {
       Console.print("person at {separation} mm")
       answer = fastest_allowed(envelope, conditions_at(separation))
-      obey(answer)
+      cart.obey(answer)
       match answer {
         :granted(cap) => Console.print("  {cap.limit()}")
         :refused(refusal) => Console.print("  {refusal}")

@@ -1,12 +1,13 @@
 import speedcap { steady_allowed }
 import system { FakeLog, FakeStdout }
 
-test "the cart slows down and then stops" {
+test "the cart stops for a cap below its speed, creeps on, and stops for a refusal" {
   var stdout = FakeStdout.new()
   code = with Console = edit stdout, Log = FakeLog.new() { main() }
   expect code == 0
 
   fast = "1090 mm in 1340 ms from 1500 mm/s with payload 150"
+  medium = "520 mm in 920 ms from 1000 mm/s with payload 150"
   slow = "160 mm in 520 ms from 500 mm/s with payload 150"
   expect stdout.out.utf8_lossy().trim() == """
     person at 5000 mm
@@ -15,11 +16,14 @@ test "the cart slows down and then stops" {
     person at 3400 mm
       drive: at most 1228 mm/s
       a faster stop wouldn't fit, given the stop of {fast} for distance, and of {fast} for time
+    person at 2000 mm
+      drive: stop from 1000 mm/s
+      a faster stop wouldn't fit, given the stop of {medium} for distance, and of {medium} for time
     person at 1650 mm
       drive: at most 284 mm/s
       a faster stop wouldn't fit, given the stop of {slow} for distance, and of {slow} for time
     person at 1000 mm
-      drive: stop
+      drive: stop from 284 mm/s
       moving needs 1526 mm of separation, given the stop of {slow} for distance, and of {slow} for time
     """
 }
@@ -40,9 +44,26 @@ data Machine {
 }
 
 // Its drive does just what it was last told. Speeds are in µm/s, which is nanometres a millisecond.
-type SimulatedDrive { machine: Machine, speed: Int, limit: Int, bites_in_ms: Int? = none }
+type SimulatedDrive {
+  machine: Machine,
+  // Its speed at each millisecond so far.
+  speeds: List<Int>,
+  limit: Int,
+  bites_in_ms: Int? = none,
+}
+
+fn SimulatedDrive.new(machine: Machine, speed: Int) -> SimulatedDrive {
+  SimulatedDrive { machine, speeds: [1000 * speed], limit: 1000 * speed }
+}
+
+fn SimulatedDrive.speed_now(self) -> Int { @speeds[@speeds.size - 1] }
 
 SimulatedDrive is Drive {
+  fn speed(self) -> Int {
+    since_reading = @speeds.last_items(@machine.to_stop_command_ms + 1)
+    (since_reading.max() else panic("it starts with a speed")).ceil_div(1000)
+  }
+
   fn limit_to(edit self, cap: SpeedCap) {
     @limit = 1000 * cap.speed()
     @bites_in_ms = none
@@ -57,16 +78,18 @@ data Leg { ms: Int, wanted: Int, walk: Int }
 // Runs for a millisecond, and returns how many nanometres the gap has closed by its end, or by the
 // moment that the machine comes to rest.
 fn SimulatedDrive.advance(edit self, leg: Leg) -> Int {
-  before = @speed
-  if @bites_in_ms is some(ms) {
-    if ms > 0 { @bites_in_ms = ms - 1 } else { @speed = max(before - @machine.braking, 0) }
-  } else {
-    target = min(1000 * leg.wanted, @limit)
-    @speed = target.clamp(before - @machine.throttle, before + @machine.throttle)
+  before = @speed_now()
+  after = match @bites_in_ms {
+    none =>
+      min(1000 * leg.wanted, @limit).clamp(before - @machine.throttle, before + @machine.throttle)
+    some(0) => max(before - @machine.braking, 0)
+    some(_) => before
   }
 
-  closed = (before + @speed) / 2 + 1000 * leg.walk
-  if @bites_in_ms is not none and before > 0 and @speed == 0 {
+  @speeds.push(after)
+  @bites_in_ms = @bites_in_ms.map(ms => max(ms - 1, 0))
+  closed = (before + after) / 2 + 1000 * leg.walk
+  if @bites_in_ms == 0 and before > 0 and after == 0 {
     closed * before / @machine.braking
   } else {
     closed
@@ -85,7 +108,7 @@ fn closest(
   start: Int,
   legs: [Leg],
 ) -> Int {
-  var drive = SimulatedDrive { machine, speed: 1000 * speed, limit: 1000 * speed }
+  var cart = Cart {}, drive = SimulatedDrive.new(machine, speed)
   var held: SpeedCap? = none, gaps: List<Int> = [1_000_000 * start], least = gaps[0]
   for leg in legs {
     for _ in 0..leg.ms {
@@ -99,13 +122,13 @@ fn closest(
         }
 
         held = if answer is :granted(cap) { cap } else { none }
-        with Drive = edit drive { obey(answer) }
+        with Drive = edit drive { cart.obey(answer) }
       }
 
-      was_moving = drive.speed > 0
+      was_moving = drive.speed_now() > 0
       gap = gaps[now] - drive.advance(leg)
       gaps.push(gap)
-      if was_moving or drive.speed > 0 { least = min(least, gap) }
+      if was_moving or drive.speed_now() > 0 { least = min(least, gap) }
     }
   }
 
@@ -116,6 +139,34 @@ fn closest(
 fn head_on(machine: Machine, check: Check, speed: Int, start: Int) -> Int {
   leg = Leg { ms: 1000 * start / walking_speed, wanted: speed, walk: walking_speed }
   closest(machine, example(), check, speed, start, [leg])
+}
+
+// Gives the cart the answer for a separation, at some speed, and says whether it's told to stop.
+fn Cart.stops(edit self, separation: Int, speed: Int) -> Bool {
+  var drive =
+    SimulatedDrive.new(Machine { between_readings_ms: 20, to_stop_command_ms: 100 }, speed)
+  with Drive = edit drive { @obey(fastest_allowed(example(), conditions_at(separation))) }
+  drive.bites_in_ms is not none
+}
+
+test "given a cap of 620, a cart keeps going at 620 mm/s, and stops at 621" {
+  (speed, stops) = each((0, false), (620, false), (621, true), (-621, true))
+  var cart = Cart {}
+  expect cart.stops(2000, speed) == stops
+}
+
+test "a stop goes on to standstill, whatever caps follow" {
+  var cart = Cart {}
+  expect cart.stops(each(1000, 2000), speed: 621)
+  expect cart.stops(5000, speed: 600) and cart.stops(5000, speed: 1)
+  expect not cart.stops(5000, speed: 0) and not cart.stops(5000, speed: 600)
+}
+
+test "a machine that slows by itself, just ahead of its caps, keeps the margin" {
+  // It gets down to 500 mm/s as a cap of 500 arrives, having gone faster since that reading.
+  machine = Machine { between_readings_ms: 20, to_stop_command_ms: 100, throttle: 1000 }
+  legs = [Leg { ms: 1000, wanted: 700, walk: 1600 }, Leg { ms: 2000, wanted: 500, walk: 1600 }]
+  expect closest(machine, example(), each(Check.all), speed: 700, start: 4269, legs) >= 500
 }
 
 test "a machine that can only slow gently to a new cap still keeps the margin" {

@@ -1,0 +1,69 @@
+#!/bin/sh
+# Callers copy README.md's samples. This builds them as a user would, and checks that they do what
+# the text says.
+set -e
+
+package=$PWD
+app=$(mktemp -d)
+trap 'rm -rf "$app"' EXIT
+cd "$app"
+mkdir src
+cp "$package/package.stet" .
+
+quietly() { "$@" > log 2>&1 || { cat log; exit 1; }; }
+
+quietly stet add "$package" acme/speedcap
+
+# The later samples build on the first, so they all go in one file, under one import.
+sed -n '/^```stet$/,/^```$/p' "$package/README.md" | grep -v '^```' > samples
+names=$(sed -n 's/^import acme\/speedcap { \(.*\) }$/\1/p' samples | tr -s ', ' '\n' | sort -u)
+{
+  echo "import acme/speedcap { $(echo "$names" | paste -sd, - | sed 's/,/, /g') }"
+  sed '/^import /d; s/^fn main()/fn first_example()/' samples
+  cat <<'END'
+
+fn main() {
+  first_example()
+  rows = [
+    Measurement { speed: 500, payload: 150, distance: 160, time: 520 },
+    Measurement { speed: 1000, payload: 150, distance: 520, time: 920 },
+  ]
+  envelope = Envelope.new(rows, tolerance: 20)
+
+  Console.print("a cap of 620, at 620 and then 621 mm/s, and more room while it brakes")
+  control_loop(envelope, [(2000, 620), (2000, 621), (5000, 300), (5000, 0), (5000, 300)])
+  Console.print("in reverse")
+  control_loop(envelope, [(2000, -620), (2000, -621), (5000, -300)])
+  Console.print("a refusal, and more room while it brakes")
+  control_loop(envelope, [(1000, 600), (5000, 300), (5000, 0)])
+  Console.print("jitter")
+  control_loop(envelope, [(2000, 600), (2040, 600), (2060, 600), (2080, 600), (2070, 600)])
+}
+END
+} > src/main.stet
+quietly stet build --dev -o samples_program
+
+./samples_program | sed 's/, given .*//' > printed
+diff - printed <<'END'
+at most 620 mm/s
+a cap of 620, at 620 and then 621 mm/s, and more room while it brakes
+at most 620 mm/s
+stop: faster than the cap
+stop: still braking
+at most 1000 mm/s
+at most 1000 mm/s
+in reverse
+at most 620 mm/s
+stop: faster than the cap
+stop: still braking
+a refusal, and more room while it brakes
+stop: moving needs 1526 mm of separation
+stop: still braking
+at most 1000 mm/s
+jitter
+at most 620 mm/s
+at most 620 mm/s
+at most 620 mm/s
+at most 657 mm/s
+at most 652 mm/s
+END
