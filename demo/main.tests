@@ -174,6 +174,15 @@ test "a machine that can only slow gently to a new cap still keeps the margin" {
   expect head_on(machine, each(Check.all), speed: 1000, start: 4000) >= 500
 }
 
+test "a machine that reads every 100 ms, and takes 120 to give its stop command, keeps the margin" {
+  // The starts cover the 260 mm that the two can close between readings.
+  machine = Machine { between_readings_ms: 100, to_stop_command_ms: 120 }
+  (check, speed) = (each(Check.all), each(1000, 750, 500, 100))
+  var least = 3900
+  for start in 3900..=4160 { least = min(least, head_on(machine, check, speed, start)) }
+  expect least >= 500
+}
+
 // The row that a trial at this speed would give, rounded up.
 fn Machine.measure(self, speed: Int) -> Measurement {
   distance = (2 * @braking * @to_bite_ms * speed + 1000 * speed * speed).ceil_div(2000 * @braking)
