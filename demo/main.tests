@@ -195,15 +195,15 @@ type Steps = List<Step> where it.size <= 4
 type Trip = List<(Step, Step, Step)> where it.size <= 6
 
 test "however a machine and a person move, it's never moving inside the margin" (
-  timing: Step,
+  delays: (Step, Step),
   brakes: (Step, Step, Step),
   measured: Steps,
   trip: Trip,
   start: u8,
 ) {
   machine = Machine {
-    between_readings_ms: 1 + 11 * timing,
-    to_stop_command_ms: 119 - 11 * timing,
+    between_readings_ms: 1 + 30 * delays.0,
+    to_stop_command_ms: 30 * delays.1,
     to_bite_ms: 30 * brakes.0,
     braking: 1250 + 250 * brakes.1,
     throttle: 250 + 400 * brakes.2,
