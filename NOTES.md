@@ -25,6 +25,7 @@ Each holds at every tolerance and every approach speed, and for the steady check
 - The answer is a cap whenever some speed of 1 mm/s or more passes, and otherwise a refusal, which means "stand still". There's no cap of 0. Both name the measurement that blocked a faster speed, except that a cap which was kept steady gives the ordinary check's speed instead.
 - A cap has to hold for every payload in the table. If one was only measured up to 1,500 mm/s, no cap is higher, even if the others were measured faster. The envelope ends there too.
 - Below a payload's slowest measurement, its curve is a straight line from standing still, at 0 mm.
+- The reaction time is the longest time between two readings, plus the longest from a reading being taken to the stop command. That's what SPEC.md calls the sensor's reaction time.
 - The reaction distance is the cap times the reaction time. The person's travel is the approach speed times the sum of the reaction time and the stopping time. The two are added exactly, and a fraction of a millimetre that's left counts against the cap.
 - The stopping time is built as the envelope is, from the rows' times, and rounded up to a whole millisecond. But below a payload's slowest measured speed above 0, its curve is level with its point there, down to and including 0 mm/s, even if it has a row at 0 mm/s. There's no stopping time above the table's end, or if any row lacks a time.
 - If the approach speed is above 0 and any row lacks a time, the answer is a refusal of its own kind, with no needed separation. Of the rows that lack one, it names the slowest, then the larger payload, then the longer stop.

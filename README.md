@@ -37,6 +37,7 @@ fn main() {
   var drive = Drive {}
 
   // Ask again with every sensor reading. This person may be walking closer at 1,600 mm/s.
+  // The reaction time is up to 20 ms between readings, plus up to 100 from one to the stop command.
   conditions = Conditions { separation: 2000, reaction_ms: 120, margin: 500, approach_speed: 1600 }
   match fastest_allowed(envelope, conditions) {
     :granted(cap) => drive.limit_to(cap, present_speed: 600)  // This prints "at most 620 mm/s".
@@ -49,6 +50,8 @@ fn main() {
 - **A stop brakes fully, to standstill,** whatever caps arrive on the way.
 - **A machine that runs right at its cap stops whenever the cap falls,** even by 1 mm/s. To keep moving, run below the cap, and slow down before the cap reaches your speed.
 - **If the machine has slowed since the reading was taken, count the fastest that it has gone since then as its present speed.** It has already covered that ground.
+
+**The reaction time is the longest time between two readings, plus the longest from a reading being taken to the stop command.** A cap has to last until the next reading can stop the machine. With a reading every 100 ms and 120 ms to the stop command, pass 220. If an answer is later than that allows, stop. The time that the brakes take to bite is already in the table.
 
 demo/main.stet has the drive behind a port. Build it with `stet build demo/main.stet -o tmp/demo`.
 
@@ -69,7 +72,7 @@ Values are whole millimetres, millimetres per second and milliseconds. Round sto
 
 ## The check
 A speed passes if these three together fit in the separation minus the margin:
-- The reaction distance, which is the speed times the reaction time.
+- The reaction distance, which is the speed times the reaction time. That's the longest time between two readings, plus the longest from a reading being taken to the stop command.
 - The stopping distance at that speed.
 - The person's travel, which is the approach speed times the sum of the reaction time and the stopping time at that speed.
 

@@ -24,6 +24,8 @@ pub type Milliseconds = measurement.Milliseconds
 pub data Conditions {
   // Millimetres to the nearest person. It's any Int, so that no reading can panic the caller.
   separation: Int,
+  // The longest time between two readings, plus the longest from a reading being taken to the stop
+  // command.
   reaction_ms: Milliseconds,
   margin: Millimetres,
   // How fast the person may come closer. It has no default, so that nobody skips it.

@@ -26,8 +26,15 @@ const trials: List<Measurement> = [
 // In mm/s.
 const walking_speed = 1600
 
-fn conditions_at(separation: Int) -> Conditions {
-  Conditions { separation, reaction_ms: 120, margin: 500, approach_speed: walking_speed }
+// The longest time between two readings, and from a reading being taken to the stop command.
+data Delays { between_readings_ms: Int, to_stop_command_ms: Int }
+
+const cart_delays = Delays { between_readings_ms: 20, to_stop_command_ms: 100 }
+
+fn conditions_at(separation: Int, delays: Delays) -> Conditions {
+  // A cap has to last until the next reading can stop the cart, so both delays count.
+  reaction_ms = delays.between_readings_ms + delays.to_stop_command_ms
+  Conditions { separation, reaction_ms, margin: 500, approach_speed: walking_speed }
 }
 
 type Cart { is_stopping: Bool = false }
@@ -69,7 +76,7 @@ fn main() {
   with Drive = PrintedDrive {} {
     for separation in [5000, 3400, 2000, 1650, 1000] {
       Console.print("person at {separation} mm")
-      answer = fastest_allowed(envelope, conditions_at(separation))
+      answer = fastest_allowed(envelope, conditions_at(separation, cart_delays))
       cart.obey(answer)
       match answer {
         :granted(cap) => Console.print("  {cap.limit()}")

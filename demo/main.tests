@@ -35,8 +35,7 @@ fn example() -> Envelope {
 
 // A simulated machine. Its brakes give exactly the two loaded rows of README.md's table.
 data Machine {
-  between_readings_ms: Int,
-  to_stop_command_ms: Int,
+  delays: Delays = cart_delays,
   to_bite_ms: Int = 120,
   // These are in mm/s². The second is how fast it changes speed when it isn't told to stop.
   braking: Int = 1250,
@@ -60,7 +59,7 @@ fn SimulatedDrive.speed_now(self) -> Int { @speeds[@speeds.size - 1] }
 
 SimulatedDrive is Drive {
   fn speed(self) -> Int {
-    since_reading = @speeds.last_items(@machine.to_stop_command_ms + 1)
+    since_reading = @speeds.last_items(@machine.delays.to_stop_command_ms + 1)
     (since_reading.max() else panic("it starts with a speed")).ceil_div(1000)
   }
 
@@ -113,9 +112,9 @@ fn closest(
   for leg in legs {
     for _ in 0..leg.ms {
       now = gaps.size - 1
-      taken = now - machine.to_stop_command_ms
-      if taken >= 0 and taken % machine.between_readings_ms == 0 {
-        conditions = conditions_at(gaps[taken].floor_div(1_000_000))
+      taken = now - machine.delays.to_stop_command_ms
+      if taken >= 0 and taken % machine.delays.between_readings_ms == 0 {
+        conditions = conditions_at(gaps[taken].floor_div(1_000_000), machine.delays)
         answer = match check {
           :ordinary => fastest_allowed(envelope, conditions)
           :steady => steady_allowed(envelope, conditions, held, band: 30)
@@ -143,9 +142,11 @@ fn head_on(machine: Machine, check: Check, speed: Int, start: Int) -> Int {
 
 // Gives the cart the answer for a separation, at some speed, and says whether it's told to stop.
 fn Cart.stops(edit self, separation: Int, speed: Int) -> Bool {
-  var drive =
-    SimulatedDrive.new(Machine { between_readings_ms: 20, to_stop_command_ms: 100 }, speed)
-  with Drive = edit drive { @obey(fastest_allowed(example(), conditions_at(separation))) }
+  var drive = SimulatedDrive.new(Machine {}, speed)
+  with Drive = edit drive {
+    @obey(fastest_allowed(example(), conditions_at(separation, cart_delays)))
+  }
+
   drive.bites_in_ms is not none
 }
 
@@ -164,23 +165,33 @@ test "a stop goes on to standstill, whatever caps follow" {
 
 test "a machine that slows by itself, just ahead of its caps, keeps the margin" {
   // It gets down to 500 mm/s as a cap of 500 arrives, having gone faster since that reading.
-  machine = Machine { between_readings_ms: 20, to_stop_command_ms: 100, throttle: 1000 }
+  machine = Machine { throttle: 1000 }
   legs = [Leg { ms: 1000, wanted: 700, walk: 1600 }, Leg { ms: 2000, wanted: 500, walk: 1600 }]
   expect closest(machine, example(), each(Check.all), speed: 700, start: 4269, legs) >= 500
 }
 
 test "a machine that can only slow gently to a new cap still keeps the margin" {
-  machine = Machine { between_readings_ms: 1, to_stop_command_ms: 119, throttle: 625 }
+  machine = Machine {
+    delays: Delays { between_readings_ms: 1, to_stop_command_ms: 119 },
+    throttle: 625,
+  }
+
   expect head_on(machine, each(Check.all), speed: 1000, start: 4000) >= 500
 }
 
 test "a machine that reads every 100 ms, and takes 120 to give its stop command, keeps the margin" {
+  machine = Machine { delays: Delays { between_readings_ms: 100, to_stop_command_ms: 120 } }
+  expect conditions_at(3900, machine.delays)
+    == Conditions { separation: 3900, reaction_ms: 220, margin: 500, approach_speed: 1600 }
+
   // The starts cover the 260 mm that the two can close between readings.
-  machine = Machine { between_readings_ms: 100, to_stop_command_ms: 120 }
-  (check, speed) = (each(Check.all), each(1000, 750, 500, 100))
+  (check, speed) = (each(Check.all), each(1000, 999, 750, 501, 500, 499, 101, 100))
   var least = 3900
   for start in 3900..=4160 { least = min(least, head_on(machine, check, speed, start)) }
   expect least >= 500
+
+  // At a measured speed, it has no room to spare.
+  if speed is 500 | 1000 { expect least == 500 }
 }
 
 // The row that a trial at this speed would give, rounded up.
@@ -202,8 +213,7 @@ test "however a machine and a person move, it's never moving inside the margin" 
   start: u8,
 ) {
   machine = Machine {
-    between_readings_ms: 1 + 30 * delays.0,
-    to_stop_command_ms: 30 * delays.1,
+    delays: Delays { between_readings_ms: 1 + 30 * delays.0, to_stop_command_ms: 30 * delays.1 },
     to_bite_ms: 30 * brakes.0,
     braking: 1250 + 250 * brakes.1,
     throttle: 250 + 400 * brakes.2,
