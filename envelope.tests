@@ -65,7 +65,8 @@ test "at the end of the table, a longer time only counts after the stop and the 
     (run(500, 201), timed(500, 200, 900)),
     (run(500, 200, payload: 80), timed(500, 200, 900)),
     (timed(500, 200, 900), timed(500, 200, 899)),
-    (timed(500, 200, 0), run(500, 200)),
+    (timed(500, 200, 400), run(500, 200)),
+    (timed(500, 0, 0), run(500, 0)),
   )
   expect Envelope.new(each([winner, loser], [loser, winner]), tolerance: 0).last == winner
 }

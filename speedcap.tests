@@ -1,6 +1,7 @@
 import random
 import ./helpers {
-  SmallRun, SmallTolerance, Timing, example_rows, model_distance, model_time, run, table_of, timed,
+  SmallRun, SmallTolerance, Timing, added_walk, example_rows, model_distance, model_time, run,
+  table_of, timed,
 }
 
 fn cart() -> Envelope {
@@ -93,9 +94,17 @@ test "of two rows on the same line, the slower is named, whatever its payload" {
 
 test "of two rows that differ only in time, the longer is named, and no time is shortest" {
   (long, short) =
-    each((timed(1000, 600, 900), timed(1000, 600, 700)), (timed(1000, 600, 0), run(1000, 600)))
+    each((timed(1000, 600, 900), timed(1000, 600, 700)), (timed(1000, 600, 600), run(1000, 600)))
   envelope = Envelope.new(each([long, short], [short, long]), tolerance: 0)
   expect summary(ask(envelope, 800)) == (713, :too_close(naming(long)))
+  expect summary(ask(envelope, 5000)) == (1000, :end_of_table(long))
+  expect shortfall_at(envelope, 300).blocked_by == naming(long)
+}
+
+test "no time is even shorter than 0 ms" {
+  (long, short) = (timed(1000, 0, 0), run(1000, 0))
+  envelope = Envelope.new(each([long, short], [short, long]), tolerance: 0)
+  expect summary(ask(envelope, 350)) == (500, :too_close(naming(long)))
   expect summary(ask(envelope, 5000)) == (1000, :end_of_table(long))
   expect shortfall_at(envelope, 300).blocked_by == naming(long)
 }
@@ -229,7 +238,7 @@ test "the row for time is chosen before rounding" {
 
 test "the fractions of the reaction distance and of the walk are added before they're rounded" {
   // 0.1 mm to react, 1 to stop and 0.5 of walking.
-  envelope = Envelope.new([timed(1000, 1000, 400)], tolerance: 0)
+  envelope = Envelope.new([timed(1, 1, 400), timed(1000, 1000, 1000)], tolerance: 0)
   conditions = Conditions { separation: 2, reaction_ms: 100, margin: 0, approach_speed: 1 }
   expect speed_of(fastest_allowed(envelope, conditions)) == 1
 }
@@ -427,6 +436,16 @@ test "the largest walk doesn't overflow" {
 data SmallConditions { separation: Int, reaction_ms: Int, margin: Int }
   where -5 <= separation <= 300 and 0 <= reaction_ms <= 2500 and 0 <= margin <= 20
 
+fn SmallConditions.at(self, approach_speed: Int) -> Conditions {
+  separation = @separation + added_walk(approach_speed)
+  Conditions { separation, reaction_ms: @reaction_ms, margin: @margin, approach_speed }
+}
+
+// Asks about a generated table, with some room beyond the margin.
+fn ask_small(envelope: Envelope, room: u8, approach_speed: Int) -> Answer {
+  ask(envelope, 300 + Int(room) + added_walk(approach_speed), approach_speed)
+}
+
 fn model_passes(rows: [Measurement], tolerance: Int, conditions: Conditions, speed: Int) -> Bool {
   Conditions { separation, reaction_ms, margin, approach_speed } = conditions
   distance = model_distance(rows, tolerance, speed) else return false
@@ -446,12 +465,10 @@ test "the answer matches a model that tries every speed" (
   small: SmallConditions,
   walking: u8,
 ) {
-  SmallConditions { separation, reaction_ms, margin } = small
-  approach_speed = each(0, Int(walking))
   measurements = table_of(runs, timing)
-  envelope = Envelope.new(measurements, tolerance) catch _ { return }
+  envelope = Envelope.new(measurements, tolerance) catch :empty | :never_moved(_) { return }
 
-  conditions = Conditions { separation, reaction_ms, margin, approach_speed }
+  conditions = small.at(each(0, Int(walking)))
   var expected = 0
   for speed in 1..=41 {
     if model_passes(measurements, tolerance, conditions, speed) { expected = speed }
@@ -470,9 +487,11 @@ test "the steady check matches a model, at every held speed and every band" (
   small: SmallConditions,
   walking: u8,
 ) {
-  SmallConditions { separation, reaction_ms, margin } = small
-  conditions = Conditions { separation, reaction_ms, margin, approach_speed: each(0, Int(walking)) }
-  envelope = Envelope.new(table_of(runs, timing), tolerance) catch _ { return }
+  conditions = small.at(each(0, Int(walking)))
+  envelope = Envelope.new(table_of(runs, timing), tolerance) catch :empty | :never_moved(_) {
+    return
+  }
+
   ordinary = fastest_allowed(envelope, conditions)
   for speed in 1..=41 {
     // The held cap comes from another table, which may be faster than this one.
@@ -501,7 +520,7 @@ test "the named measurement sets the envelope at the speed that was blocked" (
   separation: u8,
 ) {
   measurements = table_of(runs, timing)
-  envelope = Envelope.new(measurements, tolerance) catch _ { return }
+  envelope = Envelope.new(measurements, tolerance) catch :empty | :never_moved(_) { return }
   (named, speed) = match ask(envelope, 300 + Int(separation)) {
     :refused(:too_close(shortfall)) => (shortfall.blocked_by.for_distance, 1)
     :refused(:missing_time(_)) => panic("a person who stands still needs no times")
@@ -527,12 +546,12 @@ test "the order of the rows changes no answer" (
   walking: u8,
 ) {
   measurements = table_of(runs, timing)
-  forward = Envelope.new(measurements, tolerance) catch _ { return }
+  forward = Envelope.new(measurements, tolerance) catch :empty | :never_moved(_) { return }
   backward = Envelope.new(measurements.reversed(), tolerance)
   expect forward.last == backward.last
   approach_speed = each(0, Int(walking))
-  answer = ask(forward, 300 + Int(separation), approach_speed)
-  again = ask(backward, 300 + Int(separation), approach_speed)
+  answer = ask_small(forward, separation, approach_speed)
+  again = ask_small(backward, separation, approach_speed)
   match answer {
     :granted(_) => expect summary(again) == summary(answer)
     :refused(refusal) => expect again is :refused(other) and other == refusal
@@ -547,12 +566,12 @@ test "a larger tolerance never yields a higher cap" (
   separation: u8,
   walking: u8,
 ) {
-  narrow = Envelope.new(table_of(runs, timing), tolerance) catch _ { return }
+  narrow = Envelope.new(table_of(runs, timing), tolerance) catch :empty | :never_moved(_) { return }
   wide = Envelope.new(table_of(runs, timing), tolerance + extra)
   expect wide.last == narrow.last
   approach_speed = each(0, Int(walking))
-  expect speed_of(ask(wide, 300 + Int(separation), approach_speed))
-    <= speed_of(ask(narrow, 300 + Int(separation), approach_speed))
+  expect speed_of(ask_small(wide, separation, approach_speed))
+    <= speed_of(ask_small(narrow, separation, approach_speed))
 }
 
 test "a faster person never yields a higher cap" (
@@ -563,9 +582,12 @@ test "a faster person never yields a higher cap" (
   approach_speed: u8,
   extra: u8,
 ) {
-  envelope = Envelope.new(table_of(runs, timing), tolerance) catch _ { return }
-  expect speed_of(ask(envelope, 300 + Int(separation), Int(approach_speed) + extra))
-    <= speed_of(ask(envelope, 300 + Int(separation), approach_speed))
+  envelope = Envelope.new(table_of(runs, timing), tolerance) catch :empty | :never_moved(_) {
+    return
+  }
+
+  expect speed_of(ask_small(envelope, separation, Int(approach_speed) + extra))
+    <= speed_of(ask_small(envelope, separation, approach_speed))
 }
 
 fn speed_of(answer: Answer) -> Int {
@@ -584,7 +606,7 @@ fn summary(answer: Answer) -> (Int, Limit) {
 // A machine whose brakes take 80 ms to bite, and then slow it steadily, less so with more load.
 fn real_stop(speed: Int, payload: Int) -> Int {
   deceleration = 2000 - 4 * payload
-  (speed * 80).ceil_div(1000) + (speed * speed).ceil_div(2 * deceleration)
+  (2 * deceleration * speed * 80 + 1000 * speed * speed).ceil_div(2000 * deceleration)
 }
 
 data Trial { speed: Int, payload: Int } where 1 <= speed <= 3000 and 0 <= payload <= 2
@@ -597,7 +619,7 @@ test "a machine that brakes steadily stops in time, at speeds that nobody measur
   measurements = trials.map(
     trial => run(trial.speed, real_stop(trial.speed, 150 * trial.payload), 150 * trial.payload)
   )
-  envelope = Envelope.new(measurements, tolerance) catch _ { return }
+  envelope = Envelope.new(measurements, tolerance) catch :empty | :never_moved(_) { return }
   :granted(cap) = ask(envelope, separation) else return
   for each in measurements {
     // In exact arithmetic, with both sides multiplied by 2000 times the deceleration.
@@ -621,7 +643,7 @@ test "a machine that brakes steadily has stopped before a walking person reaches
     timed(trial.speed, real_stop(trial.speed, payload), real_time(trial.speed, payload), payload)
   })
 
-  envelope = Envelope.new(measurements, tolerance) catch _ { return }
+  envelope = Envelope.new(measurements, tolerance) catch :empty | :never_moved(_) { return }
   approach_speed = 10 * Int(pace)
   room = Int(separation) / 8
   :granted(cap) = ask(envelope, 300 + room, approach_speed) else return
