@@ -20,6 +20,16 @@ test "of several payloads that never moved, the longest stop is named, and then 
   expect Envelope.new(each(rows, rows.reversed()), tolerance: 0) fails :never_moved(2)
 }
 
+test "a table with its times in seconds doesn't load" {
+  rows = example_rows.map(row => Measurement { ..row, time: 1 })
+  expect Envelope.new(rows, tolerance: 20) fails _
+}
+
+test "a table with a time that's too short for its stop doesn't load" {
+  slip = timed(1000, 520, each(92, 0, 519), payload: 150)
+  expect Envelope.new(example_rows[..3] + [slip], tolerance: 20) fails _
+}
+
 test "the worst of repeated runs counts, in any order" {
   envelope =
     Envelope.new([run(1000, 580), run(500, 200), run(1000, 601), run(500, 190)], tolerance: 0)
