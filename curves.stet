@@ -192,6 +192,16 @@ pub spec fn is_first_untimed(run: Measurement, rows: [Measurement]) -> Bool {
     and every other in rows { other.time is not none or not is_first_on_a_tie(other, run) }
 }
 
+// Whether a machine that kept its full speed for a run's whole time would get into the last
+// millimetre of its stop. That isn't asked of a run at rest, or with no time.
+pub spec fn is_possible(run: Measurement) -> Bool {
+  if run.speed > 0 and run.time is some(ms) {
+    run.speed * ms > 1000 * (run.distance - 1)
+  } else {
+    true
+  }
+}
+
 // A payload's curve depends only on which runs were measured with it.
 pub proof fn same_runs_same_curve(
   quantity: Quantity,

@@ -4,7 +4,7 @@
 // Each payload is interpolated by itself. If the rows were merged first, a light load's short stop
 // would pull the line down between two measurements of a heavy one.
 
-import ./curves { is_blocking, is_first_untimed, is_named_before, is_timed, time_rank }
+import ./curves { is_blocking, is_first_untimed, is_named_before, is_possible, is_timed, time_rank }
 import ./measurement {
   Amount, Measurement, Millimetres, MillimetresPerSecond, Milliseconds, Quantity, TableError,
 }
@@ -22,6 +22,7 @@ pub type Envelope {
   pub readonly last: Measurement,
 }
   claim @last.speed > 0 and is_last(@last, @measurements)
+  claim every run in @measurements { is_possible(run) }
   claim @ramps.size == @measurements.size
   claim every row, ramp in @ramps {
     ramp.run == @measurements[row] and ramp.follows(:distance, @measurements, @tolerance)
