@@ -20,6 +20,7 @@ Each holds at every tolerance and every approach speed, and for the steady check
 12. A steady cap is never above the ordinary one, and never further than the band below it, so at a band of 0 the two checks agree.
 13. The steady check refuses just when the ordinary one does, and with the same refusal.
 14. A machine that brakes steadily as its table says, and is driven as README.md says, stops no nearer than the margin to a person who keeps to the approach speed. README.md's samples and the demo drive it that way.
+15. No table with an impossible row loads. That's one above 0 mm/s whose distance is more than its speed times its time, rounded up to a whole millimetre.
 
 ## Other rules
 - The answer is a cap whenever some speed of 1 mm/s or more passes, and otherwise a refusal, which means "stand still". There's no cap of 0. Both name the measurement that blocked a faster speed, except that a cap which was kept steady gives the ordinary check's speed instead.
@@ -35,6 +36,7 @@ Each holds at every tolerance and every approach speed, and for the steady check
 - With an approach speed above 0, a too-close cap or refusal also names the row that sets the stopping time. It's chosen as the blocking row is, at the same speed, from lines of time. A line that's full by its payload's slowest measured speed above 0 is level all the way down.
 - If several rows end the table at the same speed, a cap names the longest stop, and then the larger payload.
 - If several payloads were only measured at 0 mm/s, the error picks one in the same way.
+- Of several impossible rows, the error names the slowest, then the larger payload. A row counts even if it's past the table's end, or other rows lack a time.
 - Any tie that's left between rows goes to the longer stop, and then the longer time. No time counts as shorter than 0 ms.
 - A message gives the row for distance and the row for time, even if they're the same row. A row is shown with its time if it has one, at any approach speed.
 - A person inside the margin gets the same refusal as any other, though no table could allow a speed there.

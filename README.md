@@ -57,7 +57,7 @@ demo/main.stet has the drive behind a port. Build it with `stet build demo/main.
 
 | Call | What it does |
 |-|-|
-| `Envelope.new(rows, tolerance)` | Loads a table, in any order, with a speed tolerance in mm/s. All, some or none of the rows may give a `time`, from the stop command to standstill. It fails if there are no rows, or a payload was only measured at 0 mm/s. |
+| `Envelope.new(rows, tolerance)` | Loads a table, in any order, with a speed tolerance in mm/s. All, some or none of the rows may give a `time`, from the stop command to standstill. It fails with `:empty` if there are no rows, `:never_moved(payload)` if a payload was only measured at 0 mm/s, and otherwise `:impossible_row(row)` if a row's distance is more than its speed times its time, rounded up to a whole millimetre. A row at 0 mm/s, or with no time, is never impossible. |
 | `envelope.stopping_distance(speed)` | Returns the envelope at a speed, or none above the fastest that every payload was measured at. |
 | `envelope.stopping_time(speed)` | Returns the stopping time at a speed, or none above that same speed or if any row lacks a time. |
 | `fastest_allowed(envelope, conditions)` | The ordinary check. Returns `:granted(cap)` for the fastest speed that passes, or `:refused(refusal)` if not even 1 mm/s does. |
@@ -127,6 +127,7 @@ With 100 rows a check takes about 5 µs. With 10,000 it takes about 1 ms, and lo
 
 ## Limits
 - **The lines are only safe if real stopping distances and times don't bulge above them.** Those of steady braking don't. Times can if the brakes build up slowly, so then measure at more speeds.
+- **Loading only catches a slip that makes a row impossible, and smaller ones still get through.** In the example, 92 typed for the last row's 920 ms doesn't load. But 520 does, and raises the cap from 620 to 804 mm/s. A distance that's too short is never caught, so check your table.
 - **Your margin still has to cover what the check doesn't count.** That's the sensor's error, how far a person can reach or lean past where they were seen, any part of the machine or its load that sticks out, and the gap that you want left at standstill. It also has to cover any movement that's faster than the approach speed, which at 0 is all of the person's movement.
 - **The table and the conditions are trusted, and a cap carries neither its table nor its age.** Motion code that loads made-up rows gets a real cap, as fast as it likes, and it can reuse an old cap. A drive with an envelope of its own can ask again with the cap's conditions, and compare, as below. That catches a made-up table, but not a made-up or stale reading. The sample takes the cap's conditions on trust, so the drive should also check that their reaction time, margin and approach speed are no less than its own.
 - **A host in C can overwrite a cap or an envelope that it holds,** and nothing tests what it hands back. It can hold one if you wrap it in a handle of your own, or mark this package `trusted`. So have a host pass rows and readings, and keep envelopes and caps on the Stet side, as test/hosts.sh does for Python.
@@ -146,7 +147,7 @@ The envelope and the stopping time:
 - Neither decreases as speed rises, or is below a stop that was measured at that speed or a lower one.
 - Neither is below the straight line between one payload's neighbouring speeds. Nor is the envelope below the line from standing still to a payload's slowest run, or the time ever below that of its slowest run above 0 mm/s.
 - At a speed where a payload was measured, neither is below a stop that this payload made from up to the tolerance faster. So a cap of that speed or more leaves room for that stop.
-- A table is rejected only if it's empty, or a payload was only measured at 0 mm/s. The error says which, and names such a payload. The tolerance changes neither that error nor the row that ends the table.
+- A table is rejected just when it's empty, a payload was only measured at 0 mm/s, or a row is impossible. The error gives the first of those that applies, and names such a payload, or the row that NOTES.md says it should. The tolerance changes neither that error nor the row that ends the table.
 
 Both checks, where a rule that compares two steady answers keeps the same held cap and band:
 - A cap is above 0, and reports the conditions that you gave. It and every speed below it pass "The check", for those conditions and your envelope.

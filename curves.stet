@@ -202,6 +202,13 @@ pub spec fn is_possible(run: Measurement) -> Bool {
   }
 }
 
+// Whether a run is the one to name for an impossible row.
+pub spec fn is_first_impossible(run: Measurement, rows: [Measurement]) -> Bool {
+  rows.has(run)
+    and not is_possible(run)
+    and every other in rows { is_possible(other) or not is_first_on_a_tie(other, run) }
+}
+
 // A payload's curve depends only on which runs were measured with it.
 pub proof fn same_runs_same_curve(
   quantity: Quantity,

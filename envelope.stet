@@ -4,7 +4,10 @@
 // Each payload is interpolated by itself. If the rows were merged first, a light load's short stop
 // would pull the line down between two measurements of a heavy one.
 
-import ./curves { is_blocking, is_first_untimed, is_named_before, is_possible, is_timed, time_rank }
+import ./curves {
+  is_blocking, is_first_impossible, is_first_on_a_tie, is_first_untimed, is_named_before,
+  is_possible, is_timed, time_rank,
+}
 import ./measurement {
   Amount, Measurement, Millimetres, MillimetresPerSecond, Milliseconds, Quantity, TableError,
 }
@@ -42,17 +45,28 @@ pub fn Envelope.new(measurements: [Measurement], tolerance: MillimetresPerSecond
     result.measurements == measurements and result.tolerance == tolerance
   }
 
-  claim succeeds == (measurements.size > 0 and reaches(measurements, 1))
+  claim succeeds
+    == (measurements.size > 0
+      and reaches(measurements, 1)
+      and every run in measurements { is_possible(run) })
   claim (fails :empty) == measurements.is_empty()
   claim if fails :never_moved(payload) {
     (any run in measurements { run.payload == payload and is_last(run, measurements) })
       and every run in measurements { run.payload != payload or run.speed == 0 }
   }
 
+  claim if fails :impossible_row(run) {
+    reaches(measurements, 1) and is_first_impossible(run, measurements)
+  }
+
   last = find_last(measurements) else fail :empty
   if last.speed == 0 { fail :never_moved(last.payload) }
+  if first_to_name(measurements.filter(run => run.is_impossible())) is some(run) {
+    fail :impossible_row(run)
+  }
+
   ramps = ramps_for(:distance, measurements, tolerance)
-  untimed = find_untimed(measurements)
+  untimed = first_to_name(measurements.filter(run => run.time is none))
   time_ramps: List<Ramp> = if untimed is none {
     ramps_for(:time, measurements, tolerance)
   } else {
@@ -62,15 +76,16 @@ pub fn Envelope.new(measurements: [Measurement], tolerance: MillimetresPerSecond
   Envelope { measurements: copy measurements, tolerance, ramps, untimed, time_ramps, last }
 }
 
-fn find_untimed(measurements: [Measurement]) -> Measurement? {
-  claim (result is none) == is_timed(measurements)
-  claim if result is some(run) { is_first_untimed(run, measurements) }
+// Returns the row that precedes all the others.
+fn first_to_name(measurements: [Measurement]) -> Measurement? {
+  claim (result is none) == measurements.is_empty()
+  claim if result is some(run) {
+    measurements.has(run) and every other in measurements { not is_first_on_a_tie(other, run) }
+  }
 
-  var first: Measurement? = none
+  var first = try measurements.first()
   for run in measurements {
-    if run.time is not none { continue }
-    if first is some(earlier) and not run.precedes(earlier) { continue }
-    first = run
+    if run.precedes(first) { first = run }
   }
 
   first

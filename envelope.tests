@@ -20,14 +20,51 @@ test "of several payloads that never moved, the longest stop is named, and then 
   expect Envelope.new(each(rows, rows.reversed()), tolerance: 0) fails :never_moved(2)
 }
 
-test "a table with its times in seconds doesn't load" {
-  rows = example_rows.map(row => Measurement { ..row, time: 1 })
-  expect Envelope.new(rows, tolerance: 20) fails _
+test "a table with its times in seconds doesn't load, in any order" {
+  var rows = example_rows.map(row => Measurement { ..row, time: 1 })
+  for at in 1..4 { rows.swap(at, each(0..=at)) }
+  expect Envelope.new(rows, tolerance: each(0, 20, 1_000_000_000)) fails :impossible_row(
+    timed(500, 160, 1, payload: 150)
+  )
 }
 
 test "a table with a time that's too short for its stop doesn't load" {
   slip = timed(1000, 520, each(92, 0, 519), payload: 150)
-  expect Envelope.new(example_rows[..3] + [slip], tolerance: 20) fails _
+  rows = [each(example_rows[0], run(500, 110)), example_rows[1], example_rows[2], slip]
+  expect Envelope.new(rows, tolerance: 20) fails :impossible_row(slip)
+}
+
+test "the error for an impossible row says what's wrong" {
+  expect "{TableError.impossible_row(timed(1000, 520, 92, payload: 150))}"
+    == "the stop of 520 mm in 92 ms from 1000 mm/s with payload 150 is impossible, "
+      + "since its distance is more than its speed times its time"
+}
+
+test "a payload that never moved is reported before an impossible row" {
+  rows = example_rows[..3] + [timed(1000, 520, 92, payload: 150), timed(0, 0, 0, payload: 80)]
+  expect Envelope.new(rows, tolerance: 20) fails :never_moved(80)
+}
+
+test "speed times time is rounded up, and a row at rest is never impossible" {
+  expect Envelope.new([timed(3, 2, 334)], tolerance: 20) succeeds
+  expect Envelope.new([timed(3, 2, 333)], tolerance: 20) fails :impossible_row(timed(3, 2, 333))
+  expect Envelope.new(example_rows + [timed(0, 5, 0)], tolerance: 20) succeeds
+}
+
+test "of impossible rows, the slowest is named, then the larger payload, longer stop and time" {
+  (named, other) = each(
+    (timed(499, 100, 1), timed(500, 160, 2, payload: 150)),
+    (timed(500, 100, 1, payload: 150), timed(500, 160, 2)),
+    (timed(500, 161, 1), timed(500, 160, 2)),
+    (timed(500, 160, 2), timed(500, 160, 1)),
+  )
+  rows = example_rows + each([named, other], [other, named])
+  expect Envelope.new(rows, tolerance: 20) fails :impossible_row(named)
+}
+
+test "a row past the end of the table can be impossible too" {
+  slip = timed(2000, 1180, 110)
+  expect Envelope.new(example_rows + [slip], tolerance: 20) fails :impossible_row(slip)
 }
 
 test "the worst of repeated runs counts, in any order" {

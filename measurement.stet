@@ -29,6 +29,11 @@ Measurement is Shown {
   }
 }
 
+// Whether the stop is further than the machine would go in its time without braking at all.
+internal fn Measurement.is_impossible(self) -> Bool {
+  @speed > 0 and @time is some(ms) and @distance > (@speed * ms).ceil_div(1000)
+}
+
 // What a curve is drawn through.
 internal type Quantity = distance | time
 
@@ -48,14 +53,16 @@ internal fn Measurement.precedes(self, other: Measurement) -> Bool {
   ours > theirs
 }
 
-// Why a table can't give a cap at any separation.
-pub type TableError = empty | never_moved(Int)
+// Why a table can't be loaded.
+pub type TableError = empty | never_moved(Int) | impossible_row(Measurement)
 
 TableError is Shown {
   fn text(self) -> Text {
     match self {
       :empty => "the table has no measurements"
       :never_moved(payload) => "payload {payload} was only measured at 0 mm/s"
+      :impossible_row(run) =>
+        "the stop of {run} is impossible, since its distance is more than its speed times its time"
     }
   }
 }

@@ -26,6 +26,10 @@ pub proof fn same_rejection(
   claim if Envelope.new(a, a_tolerance) fails :never_moved(payload) {
     Envelope.new(b, b_tolerance) fails :never_moved(payload)
   }
+
+  claim if Envelope.new(a, a_tolerance) fails :impossible_row(run) {
+    Envelope.new(b, b_tolerance) fails :impossible_row(run)
+  }
 }
 
 pub proof fn same_end(a: Envelope, b: Envelope) {

@@ -265,6 +265,11 @@ test "of the rows that lack a time, the slowest is named, then the larger payloa
   expect ask_example(5000, 1600, rows) is :refused(:missing_time(lacking)) and lacking == named
 }
 
+test "a slip that leaves its row possible still raises the cap" {
+  rows = example_rows[..3] + [timed(1000, 520, 520, payload: 150)]
+  expect speed_of(ask_example(2000, 1600, rows)) == 804
+}
+
 test "README.md's example gets its cap" { expect speed_of(ask_example(2000, 1600)) == 620 }
 
 test "a table with no times gives a cap for a person who stands still" {

@@ -97,4 +97,11 @@ except TableError as error:
     assert str(error) == "payload 80 was only measured at 0 mm/s", error
 else:
     raise AssertionError("a table that never moved was accepted")
+
+try:
+    Cart([Measurement(speed=500, payload=0, distance=100, time=1)], 0)
+except TableError as error:
+    assert str(error).startswith("the stop of 100 mm in 1 ms from 500 mm/s with payload 0 is impossible"), error
+else:
+    raise AssertionError("a table with an impossible row was accepted")
 END
