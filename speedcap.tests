@@ -265,6 +265,12 @@ test "of the rows that lack a time, the slowest is named, then the larger payloa
   expect ask_example(5000, 1600, rows) is :refused(:missing_time(lacking)) and lacking == named
 }
 
+test "an approach speed out of range gets a refusal" {
+  approach_speed = each(-200, -1, 1_000_000_001, Int.min_value(), Int.max_value())
+  conditions = Conditions { separation: 2000, reaction_ms: 120, margin: 500, approach_speed }
+  expect fastest_allowed(Envelope.new(example_rows, tolerance: 20), conditions) is :refused(_)
+}
+
 test "a slip that leaves its row possible still raises the cap" {
   rows = example_rows[..3] + [timed(1000, 520, 520, payload: 150)]
   expect speed_of(ask_example(2000, 1600, rows)) == 804
