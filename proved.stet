@@ -308,6 +308,18 @@ pub proof fn more_tolerance_is_never_faster(
   }
 }
 
+// Conditions can be built from any live readings, and an approach speed out of range is refused.
+pub proof fn every_reading_gets_an_answer(
+  envelope: Envelope,
+  settings: Conditions,
+  separation: Int,
+  approach_speed: Int,
+) {
+  claim fastest_allowed(envelope, Conditions { ..settings, separation, approach_speed })
+      is :refused(_)
+    or 0 <= approach_speed <= 1_000_000_000
+}
+
 // The refusal for a missing time is given just when the person is moving and some row lacks one,
 // whatever the separation.
 pub proof fn a_walking_person_needs_every_time(envelope: Envelope, conditions: Conditions) {
