@@ -1,5 +1,5 @@
 # speedcap
-Speed caps for mobile robots that share a floor with people. You load a table of measured stopping distances and times. Motion code then asks for the fastest allowed speed, given how fast a person may approach, and gets either a cap to pass to the drive or a refusal, which means "stand still". Both name the measurement that blocked a faster speed. If your readings jitter, a steady check keeps the cap from wandering with them.
+Speed caps for mobile robots that share a floor with people. You load a table of measured stopping distances and times. Motion code then asks for the fastest allowed speed, given how fast a person may approach, and gets either a cap to pass to the drive or a refusal, which means "stand still". Both say what blocked a faster speed. If your readings jitter, a steady check keeps the cap from wandering with them.
 
 Add it to a Stet program with `stet add DIR acme/speedcap`, where DIR is this folder and `acme` is a scope of your choice. It needs no permissions.
 
@@ -64,11 +64,11 @@ demo/main.stet has the drive behind a port. Build it with `stet build demo/main.
 | `steady_allowed(envelope, conditions, held, band)` | The steady check. Returns the ordinary answer, but keeps the held cap's speed if the ordinary cap is above that by no more than the band, in mm/s. `held` may be none. |
 | `cap.speed()`, `cap.conditions()` | The cap, and what it was checked against. |
 | `cap.limit()` | `:too_close(rows)` if a faster stop wouldn't fit, `:end_of_table(row)` if that row's payload was measured no faster, or `:kept_steady(speed)` if the steady check kept the held speed where the ordinary one would have granted that speed. |
-| A refusal | `:too_close(shortfall)`, or `:missing_time(row)` if the approach speed is above 0 and that row has no time. Then no separation would get a cap. |
+| A refusal | `:approach_out_of_range(speed)` if the approach speed is below 0 or above 1,000,000,000, or else `:missing_time(row)` if it's above 0 and that row has no time. With those, no separation would get a cap. Any other is `:too_close(shortfall)`. |
 | `shortfall.blocked_by`, `shortfall.needed_separation` | The rows that blocked moving, and the least separation that would get a cap. |
 | `rows.for_distance`, `rows.for_time` | The row that sets the stopping distance, and the one that sets the stopping time, which is none at an approach speed of 0. |
 
-Values are whole millimetres, millimetres per second and milliseconds. Round stopping distances and times, reaction times, approach speeds, margins and the machine's present speed up, and measured speeds and separations down. A separation is any Int. The others go from 0 to 1,000,000,000, so check a number from outside with `speedcap.Millimetres.of(n)`, or the same on `MillimetresPerSecond` or `Milliseconds`. A payload is a label in any unit: give all runs with one load the same number.
+Values are whole millimetres, millimetres per second and milliseconds. Round stopping distances and times, reaction times, approach speeds, margins and the machine's present speed up, and measured speeds and separations down. A separation or an approach speed is any Int, since they're live readings. The others go from 0 to 1,000,000,000, so check a number from outside with `speedcap.Millimetres.of(n)`, or the same on `MillimetresPerSecond` or `Milliseconds`. A payload is a label in any unit: give all runs with one load the same number.
 
 ## The check
 A speed passes if these three together fit in the separation minus the margin:
@@ -76,7 +76,7 @@ A speed passes if these three together fit in the separation minus the margin:
 - The stopping distance at that speed.
 - The person's travel, which is the approach speed times the sum of the reaction time and the stopping time at that speed.
 
-The approach speed has no default. At 0 the person is taken to stand still, and the table needs no times. Above 0, every row needs one.
+The approach speed has no default. At 0 the person is taken to stand still, and the table needs no times. Above 0, every row needs one. Below 0 or above 1,000,000,000, no speed passes, and both checks refuse. So pass 0 or more even for a person who walks away.
 
 ## Keeping the cap steady
 With the example's person at 2,000 mm, read to within 25 mm, the ordinary cap wanders between 608 and 631 mm/s. To stop the drive from following it, give the steady check the cap that you now hold, and a band:
@@ -154,13 +154,14 @@ Both checks, where a rule that compares two steady answers keeps the same held c
 - So a cap leaves room for the longest stop and the longest time that were measured at or below it, both at once.
 - No payload gets a cap above its own fastest run.
 - A larger separation never yields a lower cap, or a refusal in place of a cap.
-- A faster person or a larger tolerance never yields a higher cap, or a cap in place of a refusal.
+- A faster person or a larger tolerance never yields a higher cap, or a cap in place of a refusal. That only compares approach speeds in range.
+- Any separation and approach speed get an answer. An approach speed out of range always gets the refusal that gives that number, and one in range never does.
 - No payload gets a higher cap than a table of just its own rows would give it, at the same tolerance.
-- Given numbers that are in range, loading and both checks always finish, and never panic.
+- Given other numbers that are in range, loading and both checks always finish, and never panic.
 
 The ordinary check:
 - Its cap is the fastest speed that passes, and it only refuses if no speed above 0 does.
-- It refuses for a missing time just when the approach speed is above 0 and some row lacks one. Any other refusal gives exactly the least separation that would get a cap.
+- It refuses for a missing time just when the approach speed is above 0 and in range, and some row lacks one. A `:too_close` refusal gives exactly the least separation that would get a cap.
 - A cap or a refusal names the rows that NOTES.md says it should, including on a tie.
 - Reordering the rows, or giving one twice, changes no envelope, stopping time, cap, refusal, named row or error.
 
@@ -177,7 +178,7 @@ Who can make a cap:
 ## What isn't proved
 The proofs stop at the rows and the conditions that you pass in. They say nothing of how a real machine stops, of how fast a real person moves, of whether a reading is fresh, or of what your drive does with a cap.
 
-**Ranges are checked at run time, and a number out of range gets neither a cap nor a refusal.** In Stet your own code panics, and Python raises an error. A negative approach speed is out of range, so pass 0 or more even for a person who walks away. No other rule above relies on a check at run time.
+**The ranges of a row's numbers, a tolerance, a reaction time, a margin and a band are checked at run time, and one that's out of range gets neither a cap nor a refusal.** In Stet your own code panics, and Python raises an error, as it does for any number beyond 64 bits. No other rule above relies on a check at run time.
 
 These are only tested:
 - The wording of messages.

@@ -6,7 +6,7 @@
 pub module
 
 // Far beyond any machine, and small enough that the product of two values fits in an Int.
-const max_value = 1_000_000_000
+internal const max_value = 1_000_000_000
 
 pub type Millimetres = Int where 0 <= it <= max_value
 pub type MillimetresPerSecond = Int where 0 <= it <= max_value

@@ -279,11 +279,12 @@ spec fn room_to_stop(conditions: Conditions, speed: Int, travel: Int) -> Int {
 }
 
 // A larger separation never yields a lower cap, or a refusal in place of a cap. Nor does a shorter
-// reaction time, a smaller margin or a slower person.
+// reaction time, a smaller margin or a slower person whose speed is in range.
 pub proof fn more_room_is_never_slower(envelope: Envelope, tight: Conditions, roomy: Conditions) {
   require tight.separation <= roomy.separation
   require tight.reaction_ms >= roomy.reaction_ms, tight.margin >= roomy.margin
-  require tight.approach_speed >= roomy.approach_speed
+  require tight.approach_speed == roomy.approach_speed
+    or tight.approach_speed > roomy.approach_speed >= 0
 
   claim if fastest_allowed(envelope, tight) is :granted(low) {
     fastest_allowed(envelope, roomy) is :granted(high) and high.speed() >= low.speed()
@@ -308,23 +309,27 @@ pub proof fn more_tolerance_is_never_faster(
   }
 }
 
-// Conditions can be built from any live readings, and an approach speed out of range is refused.
+// Conditions can be built from any live readings. The refusal for an approach speed out of range is
+// given just when it is, whatever the table, and gives that number.
 pub proof fn every_reading_gets_an_answer(
   envelope: Envelope,
   settings: Conditions,
   separation: Int,
   approach_speed: Int,
 ) {
-  claim fastest_allowed(envelope, Conditions { ..settings, separation, approach_speed })
-      is :refused(_)
-    or 0 <= approach_speed <= 1_000_000_000
+  claim match fastest_allowed(envelope, Conditions { ..settings, separation, approach_speed }) {
+    :refused(:approach_out_of_range(given)) =>
+      given == approach_speed and not (0 <= given <= 1_000_000_000)
+    else => 0 <= approach_speed <= 1_000_000_000
+  }
 }
 
-// The refusal for a missing time is given just when the person is moving and some row lacks one,
-// whatever the separation.
+// The refusal for a missing time is given just when the person is moving, at a speed in range, and
+// some row lacks one, whatever the separation.
 pub proof fn a_walking_person_needs_every_time(envelope: Envelope, conditions: Conditions) {
   claim (fastest_allowed(envelope, conditions) is :refused(:missing_time(_)))
-    == (conditions.approach_speed > 0 and any run in envelope.measurements { run.time is none })
+    == (0 < conditions.approach_speed <= 1_000_000_000
+      and any run in envelope.measurements { run.time is none })
 }
 
 // The next five are about harm, and don't depend on how the envelope is drawn.
@@ -440,6 +445,7 @@ pub proof fn the_blocking_row_is_named(envelope: Envelope, conditions: Condition
     }
     :refused(:too_close(shortfall)) => are_blocking(shortfall.blocked_by, envelope, conditions, 1)
     :refused(:missing_time(run)) => is_first_untimed(run, envelope.measurements)
+    :refused(:approach_out_of_range(_)) => true
   }
 
   speed = fastest_allowed(envelope, conditions).allowed_speed()

@@ -28,8 +28,9 @@ pub data Conditions {
   // command.
   reaction_ms: Milliseconds,
   margin: Millimetres,
-  // How fast the person may come closer. It has no default, so that nobody skips it.
-  approach_speed: MillimetresPerSecond,
+  // How fast the person may come closer, in mm/s. It's a reading too, so it's any Int, and one
+  // that's out of range gets a refusal. It has no default, so that nobody skips it.
+  approach_speed: Int,
 }
 
 // A refusal is a case and not a failure, since a failure could pass out of a control loop unseen.
@@ -41,6 +42,8 @@ pub type Refusal =
   | too_close(Shortfall)
   // The person is moving and this row has no stopping time, so no separation would do.
   | missing_time(Measurement)
+  // This approach speed is below 0 or above 1,000,000,000 mm/s.
+  | approach_out_of_range(Int)
 
 pub data Shortfall {
   blocked_by: BlockingRows,
@@ -54,6 +57,8 @@ Refusal is Shown {
       :too_close(Shortfall { blocked_by, needed_separation }) =>
         "moving needs {needed_separation} mm of separation, given {blocked_by}"
       :missing_time(run) => "moving near an approaching person needs a time for the stop of {run}"
+      :approach_out_of_range(speed) =>
+        "the approach speed of {speed} mm/s is outside the range from 0 to {measurement.max_value}"
     }
   }
 }
@@ -128,6 +133,10 @@ pub fn fastest_allowed(envelope: Envelope, conditions: Conditions) -> Answer {
 
   claim never allocates
 
+  if MillimetresPerSecond.of(conditions.approach_speed) is none {
+    return :refused(:approach_out_of_range(conditions.approach_speed))
+  }
+
   if conditions.approach_speed > 0 and envelope.untimed is some(run) {
     return :refused(:missing_time(run))
   }
@@ -183,7 +192,7 @@ pub fn steady_allowed(
 
 // Finds the fastest speed that passes by halving, or returns 0 if no speed above 0 does.
 fn search(envelope: Envelope, conditions: Conditions) -> MillimetresPerSecond {
-  proved require has_needed_times(envelope, conditions)
+  proved require travel_is_known(envelope, conditions)
 
   claim result <= envelope.last.speed
   claim result == 0 or passes(envelope, conditions, result)
@@ -214,7 +223,7 @@ fn search(envelope: Envelope, conditions: Conditions) -> MillimetresPerSecond {
 
 // Returns the least separation at which a speed passes.
 fn separation_for(envelope: Envelope, conditions: Conditions, speed: MillimetresPerSecond) -> Int {
-  proved require speed <= envelope.last.speed and has_needed_times(envelope, conditions)
+  proved require speed <= envelope.last.speed and travel_is_known(envelope, conditions)
 
   // The reaction distance and the person's travel are added exactly, and then rounded up once.
   var micrometres = speed * conditions.reaction_ms
@@ -232,7 +241,7 @@ fn blocking_rows(
   conditions: Conditions,
   speed: MillimetresPerSecond,
 ) -> BlockingRows {
-  proved require has_needed_times(envelope, conditions)
+  proved require travel_is_known(envelope, conditions)
 
   BlockingRows {
     for_distance: envelope.highest_at(:distance, speed).run,
@@ -244,8 +253,9 @@ fn blocking_rows(
   }
 }
 
-spec fn has_needed_times(envelope: Envelope, conditions: Conditions) -> Bool {
-  conditions.approach_speed == 0 or envelope.knows(:time)
+spec fn travel_is_known(envelope: Envelope, conditions: Conditions) -> Bool {
+  conditions.approach_speed == 0
+    or (0 < conditions.approach_speed <= measurement.max_value and envelope.knows(:time))
 }
 
 // The separation rule. It's in micrometres, where the reaction distance and the person's travel
@@ -267,6 +277,7 @@ internal spec fn persons_travel(
   conditions: Conditions,
   speed: MillimetresPerSecond,
 ) -> Int? {
+  if not (0 <= conditions.approach_speed <= measurement.max_value) { return none }
   if conditions.approach_speed == 0 { return 0 }
   time = envelope.stopping_time(speed) else return none
   conditions.approach_speed * (conditions.reaction_ms + time)

@@ -11,7 +11,7 @@ fn cart() -> Envelope {
   )
 }
 
-fn ask(envelope: Envelope, separation: Int, approach_speed: MillimetresPerSecond = 0) -> Answer {
+fn ask(envelope: Envelope, separation: Int, approach_speed: Int = 0) -> Answer {
   fastest_allowed(envelope, Conditions {
     separation,
     reaction_ms: 100,
@@ -159,15 +159,11 @@ test "of two rows that a tolerance puts on the same line, the one recorded as sl
   expect cap_at(envelope, 400).limit() == :too_close(naming(slower))
 }
 
-fn ask_example(
-  separation: Int,
-  approach_speed: MillimetresPerSecond,
-  rows: [Measurement] = example_rows,
-) -> Answer {
+fn ask_example(separation: Int, approach_speed: Int, rows: [Measurement] = example_rows) -> Answer {
   fastest_allowed(Envelope.new(rows, tolerance: 20), example_conditions(separation, approach_speed))
 }
 
-fn example_conditions(separation: Int, approach_speed: MillimetresPerSecond = 1600) -> Conditions {
+fn example_conditions(separation: Int, approach_speed: Int = 1600) -> Conditions {
   Conditions { separation, reaction_ms: 120, margin: 500, approach_speed }
 }
 
@@ -265,10 +261,20 @@ test "of the rows that lack a time, the slowest is named, then the larger payloa
   expect ask_example(5000, 1600, rows) is :refused(:missing_time(lacking)) and lacking == named
 }
 
-test "an approach speed out of range gets a refusal" {
+test "an approach speed out of range gets a refusal that gives it, even if a time is missing" {
   approach_speed = each(-200, -1, 1_000_000_001, Int.min_value(), Int.max_value())
-  conditions = Conditions { separation: 2000, reaction_ms: 120, margin: 500, approach_speed }
-  expect fastest_allowed(Envelope.new(example_rows, tolerance: 20), conditions) is :refused(_)
+  var rows = copy example_rows
+  if each(false, true) { rows[2].time = none }
+  :refused(refusal) = ask_example(2000, approach_speed, rows) else panic("expected a refusal")
+  expect refusal == :approach_out_of_range(approach_speed)
+  expect "{refusal}"
+    == "the approach speed of {approach_speed} mm/s is outside the range from 0 to 1000000000"
+}
+
+test "both ends of the approach speed's range get the usual answers" {
+  expect summary(ask_example(2000, 0)) == (1000, :end_of_table(example_rows[3]))
+  expect ask_example(2000, 1_000_000_000) is :refused(:too_close(shortfall))
+    and shortfall.needed_separation == 640_000_502
 }
 
 test "a slip that leaves its row possible still raises the cap" {
@@ -300,7 +306,7 @@ fn ask_steady(
   separation: Int,
   held: SpeedCap?,
   band: MillimetresPerSecond = 30,
-  approach_speed: MillimetresPerSecond = 1600,
+  approach_speed: Int = 1600,
   rows: [Measurement] = example_rows,
 ) -> Answer {
   conditions = example_conditions(separation, approach_speed)
@@ -396,6 +402,15 @@ test "no band hides a refusal" {
     and named == lacking
 }
 
+test "no band hides an approach speed out of range, and nor does a missing time" {
+  approach_speed = each(-200, 1_000_000_001)
+  var rows = copy example_rows
+  if each(false, true) { rows[2].time = none }
+  expect ask_steady(2000, example_cap(2000), band: 1_000_000_000, approach_speed, rows)
+      is :refused(refusal)
+    and refusal == :approach_out_of_range(approach_speed)
+}
+
 test "the held cap may come from other conditions" {
   held = example_cap(2000)
   kept = ask_steady(1000, held, band: 213, approach_speed: 0)
@@ -460,6 +475,7 @@ fn ask_small(envelope: Envelope, room: u8, approach_speed: Int) -> Answer {
 fn model_passes(rows: [Measurement], tolerance: Int, conditions: Conditions, speed: Int) -> Bool {
   Conditions { separation, reaction_ms, margin, approach_speed } = conditions
   distance = model_distance(rows, tolerance, speed) else return false
+  if approach_speed < 0 or approach_speed > 1_000_000_000 { return false }
   var micrometres = speed * reaction_ms
   if approach_speed > 0 {
     time = model_time(rows, tolerance, speed) else return false
@@ -479,7 +495,7 @@ test "the answer matches a model that tries every speed" (
   measurements = table_of(runs, timing)
   envelope = Envelope.new(measurements, tolerance) catch :empty | :never_moved(_) { return }
 
-  conditions = small.at(each(0, Int(walking)))
+  conditions = small.at(each(0, Int(walking), -Int(walking)))
   var expected = 0
   for speed in 1..=41 {
     if model_passes(measurements, tolerance, conditions, speed) { expected = speed }
@@ -534,7 +550,7 @@ test "the named measurement sets the envelope at the speed that was blocked" (
   envelope = Envelope.new(measurements, tolerance) catch :empty | :never_moved(_) { return }
   (named, speed) = match ask(envelope, 300 + Int(separation)) {
     :refused(:too_close(shortfall)) => (shortfall.blocked_by.for_distance, 1)
-    :refused(:missing_time(_)) => panic("a person who stands still needs no times")
+    :refused(other) => panic("a person who stands still can only be too close, but {other}")
     :granted(cap) => {
       :too_close(rows) = cap.limit() else return
       (rows.for_distance, cap.speed() + 1)
@@ -597,6 +613,7 @@ test "a faster person never yields a higher cap" (
     return
   }
 
+  // That holds even though the faster one starts further away, by their added walk.
   expect speed_of(ask_small(envelope, separation, Int(approach_speed) + extra))
     <= speed_of(ask_small(envelope, separation, approach_speed))
 }
@@ -610,7 +627,7 @@ fn summary(answer: Answer) -> (Int, Limit) {
   match answer {
     :granted(cap) => (cap.speed(), cap.limit())
     :refused(:too_close(shortfall)) => (0, :too_close(shortfall.blocked_by))
-    :refused(:missing_time(_)) => panic("expected a table with the times that are needed")
+    :refused(other) => panic("expected a cap or a shortfall, but {other}")
   }
 }
 

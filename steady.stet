@@ -82,7 +82,7 @@ pub proof fn steady_stops_in_time(
 }
 
 // A larger separation never yields a lower steady cap, or a refusal in place of one. Nor does a
-// shorter reaction time, a smaller margin or a slower person.
+// shorter reaction time, a smaller margin or a slower person whose speed is in range.
 pub proof fn more_room_is_never_steadily_slower(
   envelope: Envelope,
   tight: Conditions,
@@ -92,7 +92,8 @@ pub proof fn more_room_is_never_steadily_slower(
 ) {
   require tight.separation <= roomy.separation
   require tight.reaction_ms >= roomy.reaction_ms, tight.margin >= roomy.margin
-  require tight.approach_speed >= roomy.approach_speed
+  require tight.approach_speed == roomy.approach_speed
+    or tight.approach_speed > roomy.approach_speed >= 0
 
   claim if steady_allowed(envelope, tight, held, band) is :granted(low) {
     steady_allowed(envelope, roomy, held, band) is :granted(high) and high.speed() >= low.speed()

@@ -46,6 +46,7 @@ export fn Cart.describe(self, conditions: Conditions) -> Text {
     :granted(cap) => "at most {cap.speed()} mm/s"
     :refused(:too_close(shortfall)) => "stop until {shortfall.needed_separation} mm"
     :refused(:missing_time(run)) => "stop, and time the run from {run.speed} mm/s"
+    :refused(:approach_out_of_range(speed)) => "stop, and check the reading of {speed} mm/s"
   }
 }
 
@@ -78,6 +79,12 @@ with Cart([timed], 0) as cart:
     assert cart.describe(walking) == "at most 330 mm/s"
 with Cart([timed, short], 0) as cart:
     assert cart.describe(walking) == "stop, and time the run from 999 mm/s"
+
+# An approach speed out of range is a refusal, and not an error.
+with Cart([timed], 0) as cart:
+    for speed in (-200, 1_000_000_001, -2**63, 2**63 - 1):
+        reading = Conditions(separation=1200, reaction_ms=100, margin=300, approach_speed=speed)
+        assert cart.describe(reading) == f"stop, and check the reading of {speed} mm/s"
 
 # The held cap stays on the Stet side too. The ordinary caps are 330, 350, 320, none and 330.
 with Cart([timed], 0) as cart:
