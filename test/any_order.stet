@@ -1,0 +1,62 @@
+// A large table has to load about as fast in any order as it does sorted, and give the same
+// answers.
+
+import random
+import speedcap { Conditions, Envelope, Measurement, fastest_allowed }
+
+const size = 10_000
+
+fn main() -> u8 {
+  sorted = List.filled_by(size, row => {
+    speed = 1 + row * 3000 / size
+    Measurement { speed, payload: row % 2, distance: speed }
+  })
+
+  var shuffled = copy sorted, rng = random.new(1)
+  rng.shuffle(edit shuffled)
+  if loads_alike("shuffled", shuffled, sorted) { 0 } else { 1 }
+}
+
+fn loads_alike(name: Str, rows: [Measurement], sorted: [Measurement]) -> Bool {
+  // Other scripts run beside this one, so it compares the best of several tries.
+  var best = 1h, best_sorted = 1h
+  for _ in 0..5 {
+    (expected, sorted_time) = load(sorted)
+    (envelope, time) = load(rows)
+    if answers(envelope) != answers(expected) {
+      Log.line("{name}: the answers differ from the sorted table's")
+      return false
+    }
+
+    best = min(best, time)
+    best_sorted = min(best_sorted, sorted_time)
+    if best <= best_sorted * 2 { break }
+  }
+
+  Console.print("{name}: {best} to load, and {best_sorted} sorted")
+  best <= best_sorted * 2
+}
+
+fn load(rows: [Measurement]) -> (Envelope, Duration) {
+  started = Clock.monotonic()
+  envelope = Envelope.new(rows, tolerance: 20)
+  (envelope, Clock.monotonic() - started)
+}
+
+// These run from a refusal to the end of the table.
+fn answers(envelope: Envelope) -> List<Text> {
+  List.filled_by(50, step => {
+    approach_speed = if envelope.stopping_time(0) is none { 0 } else { 100 }
+    conditions = Conditions {
+      separation: 100 * step,
+      reaction_ms: 120,
+      margin: 500,
+      approach_speed,
+    }
+
+    match fastest_allowed(envelope, conditions) {
+      :granted(cap) => "{cap.speed()} mm/s: {cap.limit()}"
+      :refused(refusal) => "{refusal}"
+    }
+  })
+}
