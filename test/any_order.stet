@@ -2,19 +2,39 @@
 // answers.
 
 import random
-import speedcap { Conditions, Envelope, Measurement, fastest_allowed }
+import speedcap { Conditions, Envelope, Measurement, Milliseconds, fastest_allowed }
 
 const size = 10_000
 
-fn main() -> u8 {
-  sorted = List.filled_by(size, row => {
-    speed = 1 + row * 3000 / size
-    Measurement { speed, payload: row % 2, distance: speed }
-  })
+type Order = shuffled | reversed | only_by_speed | only_by_payload
 
+fn main() -> u8 {
+  var failed = 0
+  for (payloads, is_timed) in [(2, false), (1, false), (4, true)] {
+    sorted = List.filled_by(size, row => {
+      speed = 1 + row * 3000 / size
+      time: Milliseconds? = if is_timed { 1000 + speed } else { none }
+      Measurement { speed, payload: row % payloads, distance: speed, time }
+    })
+
+    for order in Order.all {
+      name = "{payloads.with_noun("payload", "payloads")}, {order}"
+      if not loads_alike(name, arranged(sorted, order), sorted) { failed += 1 }
+    }
+  }
+
+  if failed == 0 { 0 } else { 1 }
+}
+
+fn arranged(sorted: [Measurement], order: Order) -> List<Measurement> {
   var shuffled = copy sorted, rng = random.new(1)
   rng.shuffle(edit shuffled)
-  if loads_alike("shuffled", shuffled, sorted) { 0 } else { 1 }
+  match order {
+    :shuffled => shuffled
+    :reversed => sorted.reversed()
+    :only_by_speed => shuffled.sorted_by(run => run.speed)
+    :only_by_payload => shuffled.sorted_by(run => run.payload)
+  }
 }
 
 fn loads_alike(name: Str, rows: [Measurement], sorted: [Measurement]) -> Bool {
