@@ -209,6 +209,10 @@ pub spec fn is_first_impossible(run: Measurement, rows: [Measurement]) -> Bool {
     and every other in rows { is_possible(other) or not is_first_on_a_tie(other, run) }
 }
 
+pub spec fn same_rows(a: [Measurement], b: [Measurement]) -> Bool {
+  (every run in a { b.has(run) }) and every run in b { a.has(run) }
+}
+
 // A payload's curve depends only on which runs were measured with it.
 pub proof fn same_runs_same_curve(
   quantity: Quantity,

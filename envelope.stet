@@ -6,10 +6,11 @@
 
 import ./curves {
   is_blocking, is_first_impossible, is_first_on_a_tie, is_first_untimed, is_named_before,
-  is_possible, is_timed, time_rank,
+  is_possible, is_timed, same_rows, time_rank,
 }
 import ./measurement {
   Amount, Measurement, Millimetres, MillimetresPerSecond, Milliseconds, Quantity, TableError,
+  in_scan_order,
 }
 import ./ramp { Ramp, outranks_follows_rows, ramp_never_falls, ramps_for, rounding_keeps_rank }
 
@@ -95,13 +96,38 @@ fn find_last(measurements: [Measurement]) -> Measurement? {
   claim (result is none) == measurements.is_empty()
   claim if result is some(last) { is_last(last, measurements) }
 
-  var last = fastest_like(try measurements.first(), measurements)
-  for run in measurements {
-    fastest = fastest_like(run, measurements)
+  rows = in_scan_order(measurements)
+  var last = fastest_like(try rows.first(), rows)
+  for row, run in rows {
+    invariant rows.has(last) and is_fastest(last, rows)
+    invariant every earlier in rows[..row] { ends_no_later(last, earlier.payload, rows) }
+
+    // Every run of a payload has the same fastest one.
+    if row > 0 and run.payload == rows[row - 1].payload { continue }
+    fastest = fastest_like(run, rows)
     if fastest.speed < last.speed or wins_tie(fastest, last) { last = fastest }
   }
 
+  proof last_in_any_order(last, rows, measurements)
   last
+}
+
+proof fn last_in_any_order(last: Measurement, a: [Measurement], b: [Measurement]) {
+  require same_rows(a, b), is_last(last, a)
+
+  claim is_last(last, b)
+
+  prove every other in b {
+    if is_fastest(other, b) { a.has(other) and is_fastest(other, a) }
+  }
+}
+
+// Whether a payload reaches this run's speed, and has no run that would end the table in its place.
+spec fn ends_no_later(last: Measurement, payload: Int, rows: [Measurement]) -> Bool {
+  (any other in rows { other.payload == payload and other.speed >= last.speed })
+    and every other in rows {
+      if other.payload == payload and is_fastest(other, rows) { not wins_tie(other, last) }
+    }
 }
 
 // Returns the fastest run that has the same payload as this one.

@@ -53,6 +53,15 @@ internal fn Measurement.precedes(self, other: Measurement) -> Bool {
   ours > theirs
 }
 
+// Loading scans the whole table for each row. In this order the processor can predict those scans'
+// branches, and in no order they take about eight times as long.
+internal fn in_scan_order(measurements: [Measurement]) -> List<Measurement> {
+  claim every run in result { measurements.has(run) }
+  claim every run in measurements { result.has(run) }
+
+  measurements.sorted_by(run => (run.payload, run.speed))
+}
+
 // Why a table can't be loaded.
 pub type TableError = empty | never_moved(Int) | impossible_row(Measurement)
 

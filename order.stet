@@ -3,15 +3,11 @@
 
 must be proved
 
-import ./curves { is_blocking, is_named_before, line_height }
+import ./curves { is_blocking, is_named_before, line_height, same_rows }
 import ./envelope { highest_is_blocking, is_last }
 import ./measurement { Quantity }
 import ./proved { is_never_higher }
 import ./speedcap { Conditions, Envelope, Measurement, MillimetresPerSecond, fastest_allowed }
-
-spec fn same_rows(a: [Measurement], b: [Measurement]) -> Bool {
-  (every run in a { b.has(run) }) and every run in b { a.has(run) }
-}
 
 // The tolerances may differ, here and in `same_end`.
 pub proof fn same_rejection(

@@ -3,7 +3,7 @@
 import ./curves {
   counts_from, is_named_before, is_timed, longest_stop, measured, speed_before, stop_before,
 }
-import ./measurement { Amount, Measurement, MillimetresPerSecond, Quantity }
+import ./measurement { Amount, Measurement, MillimetresPerSecond, Quantity, in_scan_order }
 
 // A straight line up to a run's distance or time, between two neighbouring speeds that were
 // measured with its payload. It ends at the slowest that's no more than the tolerance below the
@@ -29,8 +29,9 @@ pub fn ramps_for(
     ramp.run == measurements[row] and ramp.follows(quantity, measurements, tolerance)
   }
 
-  points = measurements.map(run => point_of(quantity, run))
-  rows: ProofOnly<[Measurement]> = proof_only(measurements)
+  sorted = in_scan_order(measurements)
+  points = sorted.map(run => point_of(quantity, run))
+  rows: ProofOnly<[Measurement]> = proof_only(sorted)
   measurements.map(run => Ramp.up_to(quantity, run, points, tolerance, rows))
 }
 
