@@ -38,8 +38,7 @@ fn arranged(sorted: [Measurement], order: Order) -> List<Measurement> {
 }
 
 fn loads_alike(name: Str, rows: [Measurement], sorted: [Measurement]) -> Bool {
-  // Other scripts run beside this one, so it compares the best of several tries.
-  var best = 1h, best_sorted = 1h
+  // Other scripts run beside this one, so it has several tries, and compares times within each.
   for _ in 0..5 {
     (expected, sorted_time) = load(sorted)
     (envelope, time) = load(rows)
@@ -48,13 +47,11 @@ fn loads_alike(name: Str, rows: [Measurement], sorted: [Measurement]) -> Bool {
       return false
     }
 
-    best = min(best, time)
-    best_sorted = min(best_sorted, sorted_time)
-    if best <= best_sorted * 2 { break }
+    Console.print("{name}: {time} to load, and {sorted_time} sorted")
+    if time <= sorted_time * 2 { return true }
   }
 
-  Console.print("{name}: {best} to load, and {best_sorted} sorted")
-  best <= best_sorted * 2
+  false
 }
 
 fn load(rows: [Measurement]) -> (Envelope, Duration) {
