@@ -1,7 +1,6 @@
 # Notes
 
 ## Open questions
-- **Is it enough that the steady check only holds back a rise?** Its ticket keeps the held speed whenever the ordinary cap is within the band, above or below. But a speed above the ordinary cap doesn't pass, so keeping it would break rules 1 and 5, and could break 6. In README.md's example, 620 mm/s needs 1,999 mm, and a band of 30 would have kept it down to 1,935 mm. So when the ordinary cap is below the held speed, the answer is the ordinary one, at any band. None of the ticket's cases is affected, and jitter still settles, on the cap for the closest reading.
 - **Is it right to ask a slowing machine for its fastest speed since the reading?** The ticket for the stop rule compares a cap with the present speed. But a machine that slows by itself, and gets down to a cap just as it arrives, has gone further than that cap allows for. One such machine stopped at 495 mm, which breaks rule 14. So README.md counts the fastest speed since the reading was taken as the present speed. The two are the same unless the machine is slowing.
 
 ## Rules that must always hold
