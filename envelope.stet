@@ -116,10 +116,6 @@ proof fn last_in_any_order(last: Measurement, a: [Measurement], b: [Measurement]
   require same_rows(a, b), is_last(last, a)
 
   claim is_last(last, b)
-
-  prove every other in b {
-    if is_fastest(other, b) { a.has(other) and is_fastest(other, a) }
-  }
 }
 
 // Whether a payload reaches this run's speed, and has no run that would end the table in its place.
