@@ -11,7 +11,7 @@ Each holds at every tolerance and every approach speed, and for the steady check
 4. A larger separation never yields a lower cap.
 5. Motion code can't build, raise or alter a cap, and every cap that it holds came from the ordinary or the steady check, on an envelope that `Envelope.new` built. No function in the package hands out a cap at a speed that didn't pass.
 6. A machine is never allowed a speed on the strength of another payload's measurements.
-7. The ordinary check's cap is the fastest speed that passes. With either check, a machine is only told to stand still when none does.
+7. The ordinary check's cap is the fastest speed that passes. Either check only refuses when none does.
 8. At any speed where a payload was measured, the envelope, if it reaches that speed, is never below a stop that this payload made from up to the tolerance faster.
 9. A larger tolerance never yields a higher cap, or a cap in place of a refusal.
 10. The stopping time is never below one that was measured at that speed or a lower one, and never decreases as speed rises.
