@@ -1,7 +1,7 @@
 # Notes
 
 ## Open questions
-- **Is it right to ask a slowing machine for its fastest speed since the reading?** The ticket for the stop rule compares a cap with the present speed. But a machine that slows by itself, and gets down to a cap just as it arrives, has gone further than that cap allows for. One such machine stopped at 495 mm, which breaks rule 14. So README.md counts the fastest speed since the reading was taken as the present speed. The two are the same unless the machine is slowing.
+None.
 
 ## Rules that must always hold
 Each holds at every tolerance and every approach speed, and for the steady check with any held cap and band. A rule that compares two answers changes one input and keeps the others, including the held cap and the band.
