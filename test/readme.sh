@@ -1,21 +1,13 @@
 #!/bin/sh
-# Callers copy README.md's samples. This builds them as a user would, and checks that they do what
+# Callers copy README.md's samples. This releases them as a user would, and checks that they do what
 # the text says.
 set -e
+. test/support/user.sh
 
-package=$PWD
-app=$(mktemp -d)
-trap 'rm -rf "$app"' EXIT
-cd "$app"
-mkdir src
-cp "$package/package.stet" .
-
-quietly() { "$@" > log 2>&1 || { cat log; exit 1; }; }
-
-quietly stet add "$package" acme/speedcap
+new_program
 
 # The later samples build on the first, so they all go in one file, under one import.
-sed -n '/^```stet$/,/^```$/p' "$package/README.md" | grep -v '^```' > samples
+readme_sample > samples
 names=$(sed -n 's/^import acme\/speedcap { \(.*\) }$/\1/p' samples | tr -s ', ' '\n' | sort -u)
 {
   echo "import acme/speedcap { $(echo "$names" | paste -sd, - | sed 's/,/, /g') }"
@@ -25,6 +17,8 @@ names=$(sed -n 's/^import acme\/speedcap { \(.*\) }$/\1/p' samples | tr -s ', ' 
 fn main() {
   first_example()
   rows = [
+    Measurement { speed: 500, payload: 0, distance: 110, time: 340 },
+    Measurement { speed: 1000, payload: 0, distance: 340, time: 580 },
     Measurement { speed: 500, payload: 150, distance: 160, time: 520 },
     Measurement { speed: 1000, payload: 150, distance: 520, time: 920 },
   ]
@@ -41,9 +35,9 @@ fn main() {
 }
 END
 } > src/main.stet
-quietly stet build --dev -o samples_program
+prove_and_release
 
-./samples_program | sed 's/, given .*//' > printed
+out/main | sed 's/, given .*//' > printed
 diff - printed <<'END'
 at most 620 mm/s
 a cap of 620, at 620 and then 621 mm/s, and more room while it brakes
