@@ -20,10 +20,21 @@ stet_afresh() {
   quietly env STET_CACHE="$scratch/cache" stet "$@"
 }
 
+# A long search that succeeds in one program may reach its limit in another. Stet saves each such
+# proof, so there must be none saved.
+no_search_was_long() {
+  [ -d proofs ] || return 0
+  echo "These took a long search. Add proof steps, with a comment so that pruning keeps them:"
+  ls proofs/found
+  exit 1
+}
+
 # Writes out/main.
 prove_and_release() {
   stet_afresh prove
+  no_search_was_long
   stet_afresh release
+  no_search_was_long
 }
 
 # Prints README.md's sample with this number, counting from 1, or all of them if there's no number.
