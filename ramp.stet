@@ -1,7 +1,8 @@
 // What one measurement says about the stopping distance, or the stopping time, at other speeds.
 
 import ./curves {
-  counts_from, is_named_before, is_timed, longest_stop, measured, speed_before, stop_before,
+  counts_from, is_named_before, is_timed, longest_stop, measured, same_rows, speed_before,
+  stop_before,
 }
 import ./measurement { Amount, Measurement, MillimetresPerSecond, Quantity, in_scan_order }
 
@@ -32,7 +33,33 @@ pub fn ramps_for(
   sorted = in_scan_order(measurements)
   points = sorted.map(run => point_of(quantity, run))
   rows: ProofOnly<[Measurement]> = proof_only(sorted)
-  measurements.map(run => Ramp.up_to(quantity, run, points, tolerance, rows))
+  measurements.map(run => {
+    ramp = Ramp.up_to(quantity, run, points, tolerance, rows)
+
+    // Without this step the search is long, and in some users' programs it reaches its limit.
+    proof follows_in_any_order(quantity, ramp, sorted, measurements, tolerance)
+    ramp
+  })
+}
+
+proof fn follows_in_any_order(
+  quantity: Quantity,
+  ramp: Ramp,
+  a: [Measurement],
+  b: [Measurement],
+  tolerance: Int,
+) {
+  require same_rows(a, b), ramp.follows(quantity, a, tolerance)
+
+  claim ramp.follows(quantity, b, tolerance)
+
+  // Both tables give the ramp the same two speeds, and the same stop at its start.
+  payload = ramp.run.payload
+  to = counts_from(ramp.run, a, tolerance)
+  prove to == counts_from(ramp.run, b, tolerance)
+  prove speed_before(a, payload, to) == speed_before(b, payload, to)
+  prove stop_before(quantity, a, tolerance, payload, to)
+    == stop_before(quantity, b, tolerance, payload, to)
 }
 
 // Every ramp scans the whole table. These are smaller than rows, so a large one stays in the cache.
