@@ -1,7 +1,7 @@
 # Notes
 
 ## Open questions
-None.
+- **Should a program that says `must not panic` be releasable too?** It's refused, as it was before rule 17, since the package keeps a few guards and a `panic` that only its claims rule out. README.md doesn't show that use, so I took it as outside rule 17. It now warns of this, and gives `claim never panics`, which is released.
 
 ## Rules that must always hold
 Each holds at every tolerance and every approach speed, and for the steady check with any held cap and band. A rule that compares two answers changes one input and keeps the others, including the held cap and the band.
@@ -21,6 +21,7 @@ Each holds at every tolerance and every approach speed, and for the steady check
 14. A machine that brakes steadily as its table says, and is driven as README.md says, stops no nearer than the margin to a person who keeps to the approach speed. README.md's samples and the demo drive it that way.
 15. No table with an impossible row loads. That's one above 0 mm/s whose distance is more than its speed times its time, rounded up to a whole millimetre.
 16. No separation or approach speed ends the caller's program. At an approach speed below 0 or above 1,000,000,000, no speed passes, so it never gets a cap.
+17. A program that adds the package, and uses it as README.md says, can be proved and released. It needs no saved proofs, no cache, no extra options and no `trusted` mark. So no claim that a program can rely on may take a long search.
 
 ## Other rules
 - The answer is a cap whenever some speed of 1 mm/s or more passes, and otherwise a refusal, which means "stand still". There's no cap of 0. Both name the measurement that blocked a faster speed, except that a cap which was kept steady gives the ordinary check's speed instead, and the refusal for an approach speed out of range gives that number.

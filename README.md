@@ -1,7 +1,7 @@
 # speedcap
 Speed caps for mobile robots that share a floor with people. You load a table of measured stopping distances and times. Motion code then asks for the fastest allowed speed, given how fast a person may approach, and gets either a cap to pass to the drive or a refusal, which means "stand still". Both say what blocked a faster speed. If your readings jitter, a steady check keeps the cap from wandering with them.
 
-Add it to a Stet program with `stet add DIR acme/speedcap`, where DIR is this folder and `acme` is a scope of your choice. It needs no permissions.
+Add it to a Stet program with `stet add DIR acme/speedcap`, where DIR is this folder and `acme` is a scope of your choice. It needs no permissions. Your `stet release` proves the package's claims that your program relies on, with no saved proofs or options, and you needn't mark it `trusted`.
 
 ```stet
 import acme/speedcap { Conditions, Envelope, Measurement, SpeedCap, fastest_allowed }
@@ -130,6 +130,7 @@ With 100 rows a check takes about 5 µs. With 10,000 it takes about 1 ms, and lo
 - **Loading only catches a slip that makes a row impossible, and smaller ones still get through.** In the example, 92 typed for the last row's 920 ms doesn't load. But 520 does, and raises the cap from 620 to 804 mm/s. A distance that's too short is never caught, so check your table.
 - **Your margin still has to cover what the check doesn't count.** That's the sensor's error, how far a person can reach or lean past where they were seen, any part of the machine or its load that sticks out, and the gap that you want left at standstill. It also has to cover any movement that's faster than the approach speed, which at 0 is all of the person's movement.
 - **The table and the conditions are trusted, and a cap carries neither its table nor its age.** Motion code that loads made-up rows gets a real cap, as fast as it likes, and it can reuse an old cap. A drive with an envelope of its own can ask again with the cap's conditions, and compare, as below. That catches a made-up table, but not a made-up or stale reading. The sample takes the cap's conditions on trust, so the drive should also check that their reaction time, margin and approach speed are no less than its own.
+- **A program that says `must not panic` can't be released if it loads a table or asks for a cap,** since that line can't use the package's own proof that it never panics. Write `claim never panics` at the top of your function instead.
 - **A host in C can overwrite a cap or an envelope that it holds,** and nothing tests what it hands back. It can hold one if you wrap it in a handle of your own, or mark this package `trusted`. So have a host pass rows and readings, and keep envelopes and caps on the Stet side, as test/hosts.sh does for Python.
 
 ```stet
@@ -186,5 +187,6 @@ These are only tested:
 - That rows and readings can be passed from other languages.
 - That a machine which brakes steadily stops in time at speeds that nobody measured, for a person who stands or walks.
 - That a simulated one, driven as documented with either check, is never moving inside the margin. That test runs the demo's code, and test/readme.sh runs the samples above.
+- That a program which adds the package can be proved and released, with no saved proofs and an empty cache. test/readme.sh and test/release_*.sh try five, and slow/release_any_calls.sh, which is run by hand, tries each set of the calls that read an envelope. test/short_proofs.sh tests that no claim which a program could rely on takes a long search.
 
 The running times above were measured by hand. test/any_order.stet tests that 10,000 rows in other orders take no more than twice as long to load as sorted ones.
