@@ -52,14 +52,6 @@ proof fn follows_in_any_order(
   require same_rows(a, b), ramp.follows(quantity, a, tolerance)
 
   claim ramp.follows(quantity, b, tolerance)
-
-  // Both tables give the ramp the same two speeds, and the same stop at its start.
-  payload = ramp.run.payload
-  to = counts_from(ramp.run, a, tolerance)
-  prove to == counts_from(ramp.run, b, tolerance)
-  prove speed_before(a, payload, to) == speed_before(b, payload, to)
-  prove stop_before(quantity, a, tolerance, payload, to)
-    == stop_before(quantity, b, tolerance, payload, to)
 }
 
 // Every ramp scans the whole table. These are smaller than rows, so a large one stays in the cache.
