@@ -2,15 +2,9 @@
 # Adds the package to a program, as a user would. Honest motion code has to build and run, and each
 # attempt to make or change a cap or an envelope has to be rejected for the expected reason.
 set -e
+. test/support/user.sh
 
-package=$PWD
-app=$(mktemp -d)
-trap 'rm -rf "$app"' EXIT
-cd "$app"
-mkdir src
-cp "$package/package.stet" .
-echo 'fn main() {}' > src/main.stet
-stet add "$package" acme/speedcap > log 2>&1 || { cat log; exit 1; }
+new_program
 
 # Builds motion code with some declarations, and a statement that runs once it holds a cap.
 build() {
@@ -26,15 +20,15 @@ fn main() {
   Console.print("{held.speed()}")
 }
 END
-  stet build --dev -o motion > log 2>&1
+  stet build --dev -o motion
 }
 
 rejected() {
-  if build "$2" "$3"; then echo "this was accepted: $2 $3"; exit 1; fi
+  if build "$2" "$3" > log 2>&1; then echo "this was accepted: $2 $3"; exit 1; fi
   grep -q "error: $1:" log || { echo "expected $1 for: $2 $3"; cat log; exit 1; }
 }
 
-build '' '' || { cat log; exit 1; }
+quietly build '' ''
 test "$(./motion)" = 330
 
 # Loading a table without choosing a tolerance.
@@ -79,10 +73,10 @@ data Saved { envelope: Envelope }
 Saved is Bytes' ''
 
 # A port may return an envelope, since a provider in Stet has to get it from Envelope.new too.
-build 'port Radio { receive() -> Envelope }
+quietly build 'port Radio { receive() -> Envelope }
 type Stored { envelope: Envelope }
 Stored is Radio { fn receive(self) -> Envelope { @envelope } }' \
-  'with Radio = Stored { envelope } { envelope = Radio.receive() }' || { cat log; exit 1; }
+  'with Radio = Stored { envelope } { envelope = Radio.receive() }'
 
 # But a host in another language can't answer that port, or hand one in any other way.
 rejected not-exportable 'pub port Radio { receive() -> Envelope }

@@ -2,17 +2,9 @@
 # Wraps the package for a host in another language, as README.md advises: the host passes rows and
 # readings, and envelopes and caps stay on the Stet side.
 set -e
+. test/support/user.sh
 
-package=$PWD
-app=$(mktemp -d)
-trap 'rm -rf "$app"' EXIT
-cd "$app"
-mkdir src
-cp "$package/package.stet" .
-
-quietly() { "$@" > log 2>&1 || { cat log; exit 1; }; }
-
-quietly stet add "$package" acme/speedcap
+new_program
 
 # Every public type can go to and from every language, apart from those that hold an envelope or a
 # cap. The names are read from speedcap.stet, so that a new type is covered too.
