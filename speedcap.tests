@@ -291,17 +291,6 @@ test "a table with no times gives a cap for a person who stands still" {
   expect fastest_allowed(envelope, conditions) is :granted(cap) and cap.speed() == 833
 }
 
-// This is README.md's advice to a drive.
-fn drive_accepts(own: Envelope, cap: SpeedCap) -> Bool {
-  fastest_allowed(own, cap.conditions()) is :granted(again) and cap.speed() <= again.speed()
-}
-
-test "a drive with its own envelope can catch a cap from a made-up table" {
-  made_up = Envelope.new([run(9000, 1)], tolerance: 0)
-  expect drive_accepts(cart(), cap_at(cart(), 550))
-  expect not drive_accepts(cart(), cap_at(made_up, 550))
-}
-
 fn ask_steady(
   separation: Int,
   held: SpeedCap?,
@@ -342,7 +331,6 @@ test "a kept cap reports the new conditions, and says what the ordinary check wo
   kept = cap_of(ask_steady(2064, example_cap(2000)))
   expect kept.conditions() == example_conditions(2064)
   expect "{kept.limit()}" == "kept steady, where the ordinary check would grant 650 mm/s"
-  expect drive_accepts(Envelope.new(example_rows, tolerance: 20), kept)
 }
 
 // Asks at each separation in turn, holding the answer before it.

@@ -32,6 +32,17 @@ fn main() {
   control_loop(envelope, [(1000, 600), (5000, 300), (5000, 0)])
   Console.print("jitter")
   control_loop(envelope, [(2000, 600), (2040, 600), (2060, 600), (2080, 600), (2070, 600)])
+
+  Console.print("a drive checks an ordinary cap, a kept one, and one from a made-up table")
+  conditions = Conditions { separation: 2000, reaction_ms: 120, margin: 500, approach_speed: 1600 }
+  further = Conditions { ..conditions, separation: 2064 }
+  made_up = Envelope.new([Measurement { speed: 621, payload: 0, distance: 1, time: 1 }], tolerance: 0)
+  :granted(ordinary) = fastest_allowed(envelope, conditions) else return
+  :granted(kept) = steady_allowed(envelope, further, ordinary, band: 30) else return
+  :granted(too_fast) = fastest_allowed(made_up, conditions) else return
+  for cap in [ordinary, kept, too_fast] {
+    Console.print("{cap.speed()} mm/s: {drive_accepts(envelope, cap)}")
+  }
 }
 END
 } > src/main.stet
@@ -60,4 +71,8 @@ at most 620 mm/s
 at most 620 mm/s
 at most 657 mm/s
 at most 652 mm/s
+a drive checks an ordinary cap, a kept one, and one from a made-up table
+620 mm/s: true
+620 mm/s: true
+621 mm/s: false
 END
