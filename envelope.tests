@@ -1,6 +1,7 @@
-import ./helpers {
-  SmallRun, SmallTolerance, Timing, example_rows, model_distance, model_time, run, table_of, timed,
+import ./tests/support/helpers {
+  SmallRun, SmallTolerance, Timing, example_rows, run, table_of, timed,
 }
+import ./tests/support/model { model_distance, model_time }
 
 test "a table that could never give a cap is rejected" {
   expect Envelope.new([], tolerance: 0) fails :empty

@@ -1,4 +1,4 @@
-import ./helpers { run, timed }
+import ./tests/support/helpers { run, timed }
 
 fn ramp_to(
   quantity: Quantity,

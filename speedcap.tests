@@ -1,8 +1,8 @@
 import random
-import ./helpers {
-  SmallRun, SmallTolerance, Timing, added_walk, example_rows, model_distance, model_time, run,
-  table_of, timed,
+import ./tests/support/helpers {
+  SmallRun, SmallTolerance, Timing, added_walk, example_rows, run, table_of, timed,
 }
+import ./tests/support/model { model_distance, model_passes }
 
 fn cart() -> Envelope {
   Envelope.new(
@@ -458,19 +458,6 @@ fn SmallConditions.at(self, approach_speed: Int) -> Conditions {
 // Asks about a generated table, with some room beyond the margin.
 fn ask_small(envelope: Envelope, room: u8, approach_speed: Int) -> Answer {
   ask(envelope, 300 + Int(room) + added_walk(approach_speed), approach_speed)
-}
-
-fn model_passes(rows: [Measurement], tolerance: Int, conditions: Conditions, speed: Int) -> Bool {
-  Conditions { separation, reaction_ms, margin, approach_speed } = conditions
-  distance = model_distance(rows, tolerance, speed) else return false
-  if approach_speed < 0 or approach_speed > 1_000_000_000 { return false }
-  var micrometres = speed * reaction_ms
-  if approach_speed > 0 {
-    time = model_time(rows, tolerance, speed) else return false
-    micrometres += approach_speed * (reaction_ms + time)
-  }
-
-  micrometres <= 1000 * (separation - margin - distance)
 }
 
 test "the answer matches a model that tries every speed" (
