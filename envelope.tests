@@ -1,6 +1,5 @@
-import ./tests/support/helpers {
-  SmallRun, SmallTolerance, Timing, example_rows, run, table_of, timed,
-}
+import ./tests/support/generated { SmallRun, SmallSpeed, SmallTable, Timing, rows_of, should_load }
+import ./tests/support/helpers { example_rows, run, timed }
 import ./tests/support/model { model_distance, model_time }
 
 test "a table that could never give a cap is rejected" {
@@ -195,21 +194,24 @@ test "there's no stopping time if any row lacks one, even past the end of the ta
   expect envelope.stopping_distance(500) == 160
 }
 
-test "the envelope matches a plain model at every speed" (
+test "possible rows load just when there are some, and every payload moved" (
   runs: List<SmallRun>,
   timing: Timing,
-  tolerance: SmallTolerance,
+  tolerance: SmallSpeed,
 ) {
-  measurements = table_of(runs, timing)
-  envelope = Envelope.new(measurements, tolerance) catch _ {
-    expect measurements.is_empty() or model_distance(measurements, tolerance, 1) is none
-    return
+  if should_load(runs) {
+    expect Envelope.new(rows_of(runs, timing), tolerance) succeeds
+  } else {
+    expect Envelope.new(rows_of(runs, timing), tolerance) fails :empty | :never_moved(_)
   }
+}
 
+test "the envelope matches a plain model at every speed" (small: SmallTable) {
+  envelope = small.load()
   for speed in 0..=41 {
     expect envelope.stopping_distance(speed).map(mm => Int(mm))
-      == model_distance(measurements, tolerance, speed)
+      == model_distance(small.rows(), small.tolerance, speed)
     expect envelope.stopping_time(speed).map(ms => Int(ms))
-      == model_time(measurements, tolerance, speed)
+      == model_time(small.rows(), small.tolerance, speed)
   }
 }

@@ -1,7 +1,6 @@
 import random
-import ./tests/support/helpers {
-  SmallRun, SmallTolerance, Timing, added_walk, example_rows, run, table_of, timed,
-}
+import ./tests/support/generated { Scene, SmallSpeed, SmallTable }
+import ./tests/support/helpers { example_rows, run, timed }
 import ./tests/support/model { model_distance, model_passes }
 
 fn cart() -> Envelope {
@@ -447,58 +446,35 @@ test "the largest walk doesn't overflow" {
   })) == most
 }
 
-data SmallConditions { separation: Int, reaction_ms: Int, margin: Int }
-  where -5 <= separation <= 300 and 0 <= reaction_ms <= 2500 and 0 <= margin <= 20
-
-fn SmallConditions.at(self, approach_speed: Int) -> Conditions {
-  separation = @separation + added_walk(approach_speed)
-  Conditions { separation, reaction_ms: @reaction_ms, margin: @margin, approach_speed }
-}
-
-// Asks about a generated table, with some room beyond the margin.
-fn ask_small(envelope: Envelope, room: u8, approach_speed: Int) -> Answer {
-  ask(envelope, 300 + Int(room) + added_walk(approach_speed), approach_speed)
-}
-
 test "the answer matches a model that tries every speed" (
-  runs: List<SmallRun>,
-  timing: Timing,
-  tolerance: SmallTolerance,
-  small: SmallConditions,
+  small: SmallTable,
+  scene: Scene,
   walking: u8,
 ) {
-  measurements = table_of(runs, timing)
-  envelope = Envelope.new(measurements, tolerance) catch :empty | :never_moved(_) { return }
-
-  conditions = small.at(each(0, Int(walking), -Int(walking)))
+  conditions = scene.conditions_for(small, each(0, Int(walking), -Int(walking)))
   var expected = 0
   for speed in 1..=41 {
-    if model_passes(measurements, tolerance, conditions, speed) { expected = speed }
+    if model_passes(small.rows(), small.tolerance, conditions, speed) { expected = speed }
   }
 
-  match fastest_allowed(envelope, conditions) {
+  match fastest_allowed(small.load(), conditions) {
     :granted(cap) => expect expected > 0 and cap.speed() == expected
     :refused(_) => expect expected == 0
   }
 }
 
 test "the steady check matches a model, at every held speed and every band" (
-  runs: List<SmallRun>,
-  timing: Timing,
-  tolerance: SmallTolerance,
-  small: SmallConditions,
+  small: SmallTable,
+  scene: Scene,
   walking: u8,
 ) {
-  conditions = small.at(each(0, Int(walking)))
-  envelope = Envelope.new(table_of(runs, timing), tolerance) catch :empty | :never_moved(_) {
-    return
-  }
-
+  envelope = small.load()
+  conditions = scene.conditions_for(small, each(0, Int(walking)))
   ordinary = fastest_allowed(envelope, conditions)
   for speed in 1..=41 {
     // The held cap comes from another table, which may be faster than this one.
     held = cap_at(Envelope.new([run(speed, 0)], tolerance: 0), 5000)
-    is_safe = model_passes(envelope.measurements, tolerance, conditions, speed)
+    is_safe = model_passes(small.rows(), small.tolerance, conditions, speed)
     for band in 0..=41 {
       answer = steady_allowed(envelope, conditions, held, band)
       match ordinary {
@@ -516,14 +492,11 @@ test "the steady check matches a model, at every held speed and every band" (
 }
 
 test "the named measurement sets the envelope at the speed that was blocked" (
-  runs: List<SmallRun>,
-  timing: Timing,
-  tolerance: SmallTolerance,
-  separation: u8,
+  small: SmallTable,
+  scene: Scene,
 ) {
-  measurements = table_of(runs, timing)
-  envelope = Envelope.new(measurements, tolerance) catch :empty | :never_moved(_) { return }
-  (named, speed) = match ask(envelope, 300 + Int(separation)) {
+  conditions = scene.conditions_for(small, approach_speed: 0)
+  (named, speed) = match fastest_allowed(small.load(), conditions) {
     :refused(:too_close(shortfall)) => (shortfall.blocked_by.for_distance, 1)
     :refused(other) => panic("a person who stands still can only be too close, but {other}")
     :granted(cap) => {
@@ -533,27 +506,20 @@ test "the named measurement sets the envelope at the speed that was blocked" (
   }
 
   // That row and its payload's slower rows are enough to draw the envelope there.
-  alone = measurements.filter(
-    each => each == named or (each.payload == named.payload and each.speed < named.speed)
-  )
-  expect model_distance(alone, tolerance, min(speed, named.speed))
-    == model_distance(measurements, tolerance, speed)
+  alone = small.rows()
+    .filter(each => each == named or (each.payload == named.payload and each.speed < named.speed))
+  expect model_distance(alone, small.tolerance, min(speed, named.speed))
+    == model_distance(small.rows(), small.tolerance, speed)
 }
 
-test "the order of the rows changes no answer" (
-  runs: List<SmallRun>,
-  timing: Timing,
-  tolerance: SmallTolerance,
-  separation: u8,
-  walking: u8,
-) {
-  measurements = table_of(runs, timing)
-  forward = Envelope.new(measurements, tolerance) catch :empty | :never_moved(_) { return }
-  backward = Envelope.new(measurements.reversed(), tolerance)
+test "the order of the rows changes no answer" (small: SmallTable, scene: Scene, walking: u8) {
+  forward = small.load()
+  backward = Envelope.new(small.rows().reversed(), small.tolerance)
   expect forward.last == backward.last
-  approach_speed = each(0, Int(walking))
-  answer = ask_small(forward, separation, approach_speed)
-  again = ask_small(backward, separation, approach_speed)
+
+  conditions = scene.conditions_for(small, each(0, Int(walking)))
+  answer = fastest_allowed(forward, conditions)
+  again = fastest_allowed(backward, conditions)
   match answer {
     :granted(_) => expect summary(again) == summary(answer)
     :refused(refusal) => expect again is :refused(other) and other == refusal
@@ -561,36 +527,30 @@ test "the order of the rows changes no answer" (
 }
 
 test "a larger tolerance never yields a higher cap" (
-  runs: List<SmallRun>,
-  timing: Timing,
-  tolerance: SmallTolerance,
-  extra: SmallTolerance,
-  separation: u8,
+  small: SmallTable,
+  scene: Scene,
   walking: u8,
+  extra: SmallSpeed,
 ) {
-  narrow = Envelope.new(table_of(runs, timing), tolerance) catch :empty | :never_moved(_) { return }
-  wide = Envelope.new(table_of(runs, timing), tolerance + extra)
+  narrow = small.load()
+  wide = Envelope.new(small.rows(), small.tolerance + extra)
   expect wide.last == narrow.last
-  approach_speed = each(0, Int(walking))
-  expect speed_of(ask_small(wide, separation, approach_speed))
-    <= speed_of(ask_small(narrow, separation, approach_speed))
+
+  conditions = scene.conditions_for(small, each(0, Int(walking)))
+  expect speed_of(fastest_allowed(wide, conditions))
+    <= speed_of(fastest_allowed(narrow, conditions))
 }
 
 test "a faster person never yields a higher cap" (
-  runs: List<SmallRun>,
-  timing: Timing,
-  tolerance: SmallTolerance,
-  separation: u8,
-  approach_speed: u8,
+  small: SmallTable,
+  scene: Scene,
+  walking: u8,
   extra: u8,
 ) {
-  envelope = Envelope.new(table_of(runs, timing), tolerance) catch :empty | :never_moved(_) {
-    return
-  }
-
-  // That holds even though the faster one starts further away, by their added walk.
-  expect speed_of(ask_small(envelope, separation, Int(approach_speed) + extra))
-    <= speed_of(ask_small(envelope, separation, approach_speed))
+  envelope = small.load()
+  slower = scene.conditions_for(small, each(0, Int(walking)))
+  faster = Conditions { ..slower, approach_speed: slower.approach_speed + extra }
+  expect speed_of(fastest_allowed(envelope, faster)) <= speed_of(fastest_allowed(envelope, slower))
 }
 
 fn speed_of(answer: Answer) -> Int {
@@ -613,16 +573,17 @@ fn real_stop(speed: Int, payload: Int) -> Int {
 }
 
 data Trial { speed: Int, payload: Int } where 1 <= speed <= 3000 and 0 <= payload <= 2
+type Trials = List<Trial> where not it.is_empty()
 
 test "a machine that brakes steadily stops in time, at speeds that nobody measured" (
-  trials: List<Trial>,
+  trials: Trials,
   tolerance: u8,
   separation: u16,
 ) {
   measurements = trials.map(
     trial => run(trial.speed, real_stop(trial.speed, 150 * trial.payload), 150 * trial.payload)
   )
-  envelope = Envelope.new(measurements, tolerance) catch :empty | :never_moved(_) { return }
+  envelope = Envelope.new(measurements, tolerance)
   :granted(cap) = ask(envelope, separation) else return
   for each in measurements {
     // In exact arithmetic, with both sides multiplied by 2000 times the deceleration.
@@ -636,7 +597,7 @@ test "a machine that brakes steadily stops in time, at speeds that nobody measur
 fn real_time(speed: Int, payload: Int) -> Int { 80 + (1000 * speed).ceil_div(2000 - 4 * payload) }
 
 test "a machine that brakes steadily has stopped before a walking person reaches the margin" (
-  trials: List<Trial>,
+  trials: Trials,
   tolerance: u8,
   separation: u16,
   pace: u8,
@@ -646,7 +607,7 @@ test "a machine that brakes steadily has stopped before a walking person reaches
     timed(trial.speed, real_stop(trial.speed, payload), real_time(trial.speed, payload), payload)
   })
 
-  envelope = Envelope.new(measurements, tolerance) catch :empty | :never_moved(_) { return }
+  envelope = Envelope.new(measurements, tolerance)
   approach_speed = 10 * Int(pace)
   room = Int(separation) / 8
   :granted(cap) = ask(envelope, 300 + room, approach_speed) else return

@@ -16,9 +16,8 @@ pub fn model_distance(measurements: [Measurement], tolerance: Int, speed: Int) -
     low = if speeds.has(below) { worst_up_to(runs, below + tolerance) } else { 0 }
     high = worst_up_to(runs, above + tolerance)
 
-    var distance = low
-    while (distance - low) * (above - below) < (high - low) * (speed - below) { distance += 1 }
-    highest = max(highest, distance)
+    rise = if above == below { 0 } else { ((high - low) * (speed - below)).ceil_div(above - below) }
+    highest = max(highest, low + rise)
   }
 
   highest
@@ -44,20 +43,40 @@ fn worst_up_to(runs: [Measurement], speed: Int) -> Int {
   runs.filter(each => each.speed <= speed).map(each => Int(each.distance)).max() else 0
 }
 
+// The fastest speed that every payload's runs reach.
+pub fn model_end(rows: [Measurement]) -> Int {
+  require not rows.is_empty()
+
+  var speed = 0
+  while model_distance(rows, tolerance: 0, speed + 1) is not none { speed += 1 }
+  speed
+}
+
+// The least separation that a speed needs, or none if no separation would do.
+pub fn model_separation(
+  rows: [Measurement],
+  tolerance: Int,
+  conditions: Conditions,
+  speed: Int,
+) -> Int? {
+  Conditions { reaction_ms, margin, approach_speed, .. } = conditions
+  distance = try model_distance(rows, tolerance, speed)
+  if approach_speed < 0 or approach_speed > 1_000_000_000 { return none }
+  var micrometres = speed * reaction_ms
+  if approach_speed > 0 {
+    time = try model_time(rows, tolerance, speed)
+    micrometres += approach_speed * (reaction_ms + time)
+  }
+
+  margin + distance + (micrometres + 999) / 1000
+}
+
 pub fn model_passes(
   rows: [Measurement],
   tolerance: Int,
   conditions: Conditions,
   speed: Int,
 ) -> Bool {
-  Conditions { separation, reaction_ms, margin, approach_speed } = conditions
-  distance = model_distance(rows, tolerance, speed) else return false
-  if approach_speed < 0 or approach_speed > 1_000_000_000 { return false }
-  var micrometres = speed * reaction_ms
-  if approach_speed > 0 {
-    time = model_time(rows, tolerance, speed) else return false
-    micrometres += approach_speed * (reaction_ms + time)
-  }
-
-  micrometres <= 1000 * (separation - margin - distance)
+  model_separation(rows, tolerance, conditions, speed) is some(needed)
+    and needed <= conditions.separation
 }
