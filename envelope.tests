@@ -1,5 +1,7 @@
 import ./tests/support/generated { SmallRun, SmallSpeed, SmallTable, Timing, rows_of, should_load }
-import ./tests/support/helpers { example_rows, run, timed }
+import ./tests/support/helpers {
+  empty_fast, empty_slow, example, example_rows, loaded_fast, loaded_slow, run, timed,
+}
 import ./tests/support/model { model_distance, model_time }
 
 test "a table that could never give a cap is rejected" {
@@ -30,7 +32,7 @@ test "a table with its times in seconds doesn't load, in any order" {
 
 test "a table with a time that's too short for its stop doesn't load" {
   slip = timed(1000, 520, each(92, 0, 519), payload: 150)
-  rows = [each(example_rows[0], run(500, 110)), example_rows[1], example_rows[2], slip]
+  rows = [each(empty_slow, run(500, 110)), empty_fast, loaded_slow, slip]
   expect Envelope.new(rows, tolerance: 20) fails :impossible_row(slip)
 }
 
@@ -154,7 +156,7 @@ test "a tolerance only reaches down to 0 mm/s if that was measured" {
 }
 
 test "the stopping time is the highest curve, rounded up, as far as the table goes" {
-  envelope = Envelope.new(example_rows, tolerance: 20)
+  envelope = example()
   (speed, time) = each((0, 520), (1, 520), (500, 520), (501, 521), (750, 720), (1000, 920))
   expect envelope.stopping_time(speed) == time
   expect envelope.stopping_time(1001) is none
@@ -174,10 +176,7 @@ test "a long time that was measured at rest counts at every speed" {
 }
 
 test "each payload's time is level below its own slowest speed" {
-  envelope = Envelope.new(
-    [timed(100, 10, 200), timed(1000, 340, 580), timed(1000, 520, 920, payload: 150)],
-    tolerance: 0,
-  )
+  envelope = Envelope.new([timed(100, 10, 200), timed(1000, 340, 580), loaded_fast], tolerance: 0)
   expect envelope.stopping_time(1) == 920
 }
 
