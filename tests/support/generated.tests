@@ -1,7 +1,7 @@
 // Inputs for generated tests. Take a SmallTable and a Scene as parameters. Then `small.load()` is
 // an envelope, and `scene.conditions_for(small, approach_speed)` gives conditions that suit it.
 
-import /speedcap { Conditions, Envelope, Measurement }
+import speedcap { Conditions, Envelope, Measurement }
 import ./helpers { run, timed }
 import ./model { model_end, model_separation }
 

@@ -1,6 +1,6 @@
 // What the tests share: rows, two tables, conditions, and ways to read an answer.
 
-import /speedcap {
+import speedcap {
   Answer, BlockingRows, Conditions, Envelope, Limit, Measurement, Millimetres, MillimetresPerSecond,
   Milliseconds, Refusal, Shortfall, SpeedCap,
 }

@@ -1,7 +1,7 @@
 // A slow, plain model of the package. It calls none of the package's code, so that one slip can't
 // change both.
 
-import /speedcap { Conditions, Measurement }
+import speedcap { Conditions, Measurement }
 import ./helpers { run }
 
 // Draws each payload's curve through its worst stops from up to the tolerance faster, and takes the
