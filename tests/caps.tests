@@ -3,8 +3,8 @@
 import speedcap { Conditions, Envelope, Measurement, fastest_allowed }
 import ./support/generated { Scene, SmallTable }
 import ./support/helpers {
-  cap_of, cart, example, example_rows, loaded_fast, naming, readme, run, simple, speed_of, summary,
-  timed,
+  Settings, cap_of, cart, example, example_rows, loaded_fast, naming, readme, run, shortfall_of,
+  simple, speed_of, summary, timed,
 }
 import ./support/model { model_passes }
 
@@ -47,6 +47,30 @@ test "a slip that leaves its row possible still raises the cap" {
   rows = example_rows[..3] + [timed(1000, 520, 520, payload: 150)]
   expect speed_of(fastest_allowed(Envelope.new(rows, tolerance: 20), readme.walking_at(2000)))
     == 804
+}
+
+test "a machine that reacts and stops at once only needs the margin, however fast the person" {
+  envelope = Envelope.new([timed(1000, 0, 0)], tolerance: 20)
+  instant = Settings { reaction_ms: 0, margin: 500 }
+  approach_speed = 1_000_000_000
+  expect summary(fastest_allowed(envelope, instant.walking_at(500, approach_speed)))
+    == (1000, :end_of_table(timed(1000, 0, 0)))
+  expect shortfall_of(
+    fastest_allowed(envelope, instant.walking_at(499, approach_speed))
+  ).needed_separation == 500
+}
+
+test "the longest stop that's possible from 1 mm/s gets a cap just when it fits" {
+  longest = timed(1, 1_000_000, 1_000_000_000)
+  envelope = Envelope.new([longest], tolerance: 20)
+  bare = Settings { reaction_ms: 0, margin: 0 }
+  expect summary(fastest_allowed(envelope, bare.standing_at(1_000_000)))
+    == (1, :end_of_table(longest))
+  expect shortfall_of(fastest_allowed(envelope, bare.standing_at(999_999))).needed_separation
+    == 1_000_000
+
+  longer = timed(1, 1_000_001, 1_000_000_000)
+  expect Envelope.new([longer], tolerance: 20) fails :impossible_row(longer)
 }
 
 test "the largest values don't overflow" {

@@ -1,10 +1,10 @@
 // Which rows an answer names, whatever their order, and how it shows them.
 
-import speedcap { Conditions, Envelope, fastest_allowed }
+import speedcap { Conditions, Envelope, Shortfall, fastest_allowed }
 import ./support/generated { Scene, SmallTable }
 import ./support/helpers {
-  cap_of, cart, example_rows, loaded_slow, naming, readme, refusal_of, run, shortfall_of, simple,
-  summary, timed,
+  cap_of, cart, empty_slow, example_rows, loaded_fast, loaded_slow, naming, readme, refusal_of, run,
+  shortfall_of, simple, summary, timed,
 }
 import ./support/model { model_distance }
 
@@ -84,6 +84,15 @@ test "the longest stop and the longest time needn't come from one row or payload
     and "{refusal}" == "moving needs 2062 mm of separation, given {both}"
 }
 
+test "a row past the end of the table can block a speed" {
+  beyond = timed(2000, 3000, 2000)
+  envelope = Envelope.new([empty_slow, beyond, loaded_slow, loaded_fast], tolerance: 20)
+  expect summary(fastest_allowed(envelope, readme.walking_at(2000)))
+    == (591, :too_close(naming(beyond, for_time: loaded_fast)))
+  expect envelope.stopping_distance(1000) == 1074
+  expect envelope.stopping_distance(1001) is none
+}
+
 test "of equal times, the slower row is named, then the larger payload and the longer stop" {
   (named, other) = each(
     (timed(0, 0, 520), timed(500, 160, 520, payload: 150)),
@@ -117,6 +126,26 @@ test "of the rows that lack a time, the slowest is named, then the larger payloa
   )
   envelope = Envelope.new(example_rows + each([named, other], [other, named]), tolerance: 20)
   expect refusal_of(fastest_allowed(envelope, readme.walking_at(5000))) == :missing_time(named)
+}
+
+test "of the lowest and the highest payload, every kind of answer names the highest" {
+  highest = run(500, 200, payload: Int.max_value())
+  lowest = run(500, 200, payload: Int.min_value())
+  envelope = Envelope.new(each([lowest, highest], [highest, lowest]), tolerance: 20)
+  expect shortfall_of(fastest_allowed(envelope, readme.standing_at(0)))
+    == Shortfall { blocked_by: naming(highest), needed_separation: 502 }
+  expect summary(fastest_allowed(envelope, readme.standing_at(5000)))
+    == (500, :end_of_table(highest))
+  expect refusal_of(fastest_allowed(envelope, readme.walking_at(5000, approach_speed: 1)))
+    == :missing_time(highest)
+}
+
+test "rows that are given twice change no answer, and are given back as they were loaded" {
+  rows = example_rows.reversed() + example_rows
+  envelope = Envelope.new(rows, tolerance: 20)
+  expect summary(fastest_allowed(envelope, readme.walking_at(2000)))
+    == (620, :too_close(naming(loaded_fast, for_time: loaded_fast)))
+  expect envelope.measurements == rows
 }
 
 test "a row is shown with its time, if it has one" {

@@ -2,8 +2,8 @@
 
 import speedcap { Envelope, Refusal, Shortfall, fastest_allowed }
 import ./support/helpers {
-  cart, empty_slow, example, example_rows, loaded_fast, loaded_slow, naming, readme, refusal_of,
-  run, shortfall_of, simple, speed_of, summary,
+  Settings, cart, empty_slow, example, example_rows, loaded_fast, loaded_slow, naming, readme,
+  refusal_of, run, shortfall_of, simple, speed_of, summary,
 }
 
 test "a person who is too close gets a refusal that says what's needed" {
@@ -23,6 +23,14 @@ test "a refusal's needed separation counts the walk too" {
   expect speed_of(fastest_allowed(example(), readme.walking_at(1526))) == 3
   expect summary(fastest_allowed(example(), readme.standing_at(1000)))
     == (833, :too_close(naming(loaded_fast)))
+}
+
+test "a longer reaction time needs more separation, however close the person is" {
+  slow = Settings { reaction_ms: 220, margin: 500 }
+  expect speed_of(fastest_allowed(example(), slow.walking_at(2000))) == 520
+  expect speed_of(fastest_allowed(example(), slow.walking_at(1686))) == 3
+  expect shortfall_of(fastest_allowed(example(), slow.walking_at(each(1685, -1, Int.min_value()))))
+    == Shortfall { blocked_by: naming(loaded_slow, for_time: loaded_slow), needed_separation: 1686 }
 }
 
 test "a table that lacks a time only gives caps for a person who stands still" {

@@ -53,6 +53,14 @@ test "a speed is kept just below the end of the table too" {
     == (1000, :end_of_table(loaded_fast))
 }
 
+test "a wide enough band keeps a crawl, with nobody near" {
+  held = cap_of(fastest_allowed(example(), readme.walking_at(1526)))
+  expect summary(steady_allowed(example(), readme.walking_at(9000), held, band: 997))
+    == (3, :kept_steady(1000))
+  expect summary(steady_allowed(example(), readme.walking_at(9000), held, band: 996))
+    == (1000, :end_of_table(loaded_fast))
+}
+
 test "a kept cap reports the new conditions, and says what the ordinary check would grant" {
   kept = cap_of(steady_allowed(example(), readme.walking_at(2064), held_at_620(), band: 30))
   expect kept.conditions() == readme.walking_at(2064)

@@ -2,7 +2,10 @@
 
 import speedcap { Envelope, MillimetresPerSecond, Shortfall, fastest_allowed }
 import ./support/generated { Scene, SmallSpeed, SmallTable }
-import ./support/helpers { cap_of, naming, run, shortfall_of, simple, speed_of, summary, timed }
+import ./support/helpers {
+  cap_of, example_rows, loaded_fast, naming, readme, run, shortfall_of, simple, speed_of, summary,
+  timed,
+}
 
 // The last two rows are repeats, and the one that fell short of 1000 mm/s had the shorter stop.
 fn repeats(slower: MillimetresPerSecond, tolerance: MillimetresPerSecond) -> Envelope {
@@ -34,6 +37,15 @@ test "a tolerance applies to times as it does to distances" {
   (tolerance, speed) = each((20, 840), (19, 981))
   expect summary(fastest_allowed(Envelope.new(rows, tolerance), simple.walking_at(2200)))
     == (speed, :too_close(naming(rows[1], for_time: rows[2])))
+}
+
+test "at the largest tolerance, every stop counts at its payload's slowest speed" {
+  envelope = Envelope.new(example_rows, tolerance: 1_000_000_000)
+  expect envelope.stopping_distance(250) == 260 and envelope.stopping_distance(500) == 520
+  expect envelope.stopping_time(0) == 920 and envelope.stopping_time(1000) == 920
+  expect shortfall_of(fastest_allowed(envelope, readme.walking_at(2000)))
+    == Shortfall { blocked_by: naming(loaded_fast, for_time: loaded_fast), needed_separation: 2167 }
+  expect speed_of(fastest_allowed(envelope, readme.walking_at(2167))) == 1
 }
 
 test "a tolerance doesn't move the end of the table" {
