@@ -4,15 +4,16 @@
 // Each payload is interpolated by itself. If the rows were merged first, a light load's short stop
 // would pull the line down between two measurements of a heavy one.
 
-import ./curves {
-  is_blocking, is_first_impossible, is_first_on_a_tie, is_first_untimed, is_named_before,
-  is_possible, is_timed, same_rows, time_rank,
-}
 import ./measurement {
   Amount, Measurement, Millimetres, MillimetresPerSecond, Milliseconds, Quantity, TableError,
   in_scan_order,
 }
 import ./ramp { Ramp, outranks_follows_rows, ramp_never_falls, ramps_for, rounding_keeps_rank }
+import ./specs/curves { is_blocking, is_named_before }
+import ./specs/tables {
+  is_fastest, is_first_impossible, is_first_on_a_tie, is_first_untimed, is_last, is_possible,
+  is_timed, last_in_any_order, reaches, time_rank,
+}
 
 pub type Envelope {
   pub readonly measurements: List<Measurement>,
@@ -110,12 +111,6 @@ fn find_last(measurements: [Measurement]) -> Measurement? {
 
   proof last_in_any_order(last, rows, measurements)
   last
-}
-
-proof fn last_in_any_order(last: Measurement, a: [Measurement], b: [Measurement]) {
-  require same_rows(a, b), is_last(last, a)
-
-  claim is_last(last, b)
 }
 
 // Whether a payload reaches this run's speed, and has no run that would end the table in its place.
@@ -261,32 +256,4 @@ internal spec fn Envelope.stopping(
 
 internal spec fn Envelope.knows(self, quantity: Quantity) -> Bool {
   quantity == :distance or is_timed(@measurements)
-}
-
-// Whether every payload in the table was measured at this speed or a higher one.
-pub spec fn reaches(measurements: [Measurement], speed: Int) -> Bool {
-  every run in measurements {
-    any other in measurements { other.payload == run.payload and other.speed >= speed }
-  }
-}
-
-spec fn is_fastest(run: Measurement, measurements: [Measurement]) -> Bool {
-  every other in measurements { other.payload != run.payload or other.speed <= run.speed }
-}
-
-// Whether a run ends the table. If several do, it has to be the longest stop, then the larger
-// payload, and then the longer time.
-pub spec fn is_last(run: Measurement, measurements: [Measurement]) -> Bool {
-  measurements.has(run)
-    and is_fastest(run, measurements)
-    and reaches(measurements, run.speed)
-    and every other in measurements {
-      if other.speed == run.speed and is_fastest(other, measurements) {
-        other.distance < run.distance
-          or (other.distance == run.distance and other.payload < run.payload)
-          or (other.distance == run.distance
-            and other.payload == run.payload
-            and time_rank(other) <= time_rank(run))
-      }
-    }
 }

@@ -3,10 +3,11 @@
 
 must be proved
 
-import ./curves { is_blocking, is_named_before, line_height, same_rows }
-import ./envelope { highest_is_blocking, is_last }
+import ./envelope { highest_is_blocking }
 import ./measurement { Quantity }
 import ./proved { is_never_higher }
+import ./specs/curves { is_blocking, is_named_before, line_height }
+import ./specs/tables { is_last, same_rows }
 import ./speedcap { Conditions, Envelope, Measurement, MillimetresPerSecond, fastest_allowed }
 
 // The tolerances may differ, here and in `same_end`.

@@ -3,13 +3,14 @@
 
 must be proved
 
-import ./curves {
-  clears_curve_to, clears_curves, counts_from, is_blocking, is_first_untimed, longest_stop,
-  measured, same_runs_same_curve, speed_before, stop_before, tolerance_never_lowers_a_curve,
-}
-import ./envelope { highest_is_blocking, is_last, reaches }
+import ./envelope { highest_is_blocking }
 import ./measurement { Quantity }
 import ./ramp { Ramp, above_ramp_covers_line }
+import ./specs/curves {
+  clears_curve_to, clears_curves, counts_from, is_blocking, longest_stop, measured,
+  same_runs_same_curve, speed_before, stop_before, tolerance_never_lowers_a_curve,
+}
+import ./specs/tables { is_first_untimed, is_last, reaches }
 import ./speedcap {
   BlockingRows, Conditions, Envelope, Measurement, MillimetresPerSecond, fastest_allowed,
   persons_travel, slower_passes_too,

@@ -1,10 +1,10 @@
 // What one measurement says about the stopping distance, or the stopping time, at other speeds.
 
-import ./curves {
-  counts_from, is_named_before, is_timed, longest_stop, measured, same_rows, speed_before,
-  stop_before,
-}
 import ./measurement { Amount, Measurement, MillimetresPerSecond, Quantity, in_scan_order }
+import ./specs/curves {
+  counts_from, is_named_before, longest_stop, measured, speed_before, stop_before,
+}
+import ./specs/tables { is_timed, same_rows }
 
 // A straight line up to a run's distance or time, between two neighbouring speeds that were
 // measured with its payload. It ends at the slowest that's no more than the tolerance below the

@@ -6,7 +6,7 @@ set -e
 package=$PWD
 copy=$(mktemp -d)
 trap 'rm -rf "$copy"' EXIT
-cp ./*.stet "$copy"
+cp -R ./*.stet specs "$copy"
 cd "$copy"
 
 prove_with() {

@@ -1,7 +1,8 @@
 // What the envelope should be, in terms of a table's rows alone. Only claims use this file, and it
 // calls none of the package's code, so that one slip can't change both.
 
-import ./measurement { Measurement, Quantity }
+import ../measurement { Measurement, Quantity }
+import ./tables { is_first_on_a_tie }
 
 // Whether a distance or a time is on or above every payload's curve at some speed. A curve is made
 // of straight lines through a point at each measured speed. That point is the longest stop from
@@ -62,18 +63,6 @@ pub spec fn is_named_before(
   theirs = line_height(quantity, other, rows, tolerance, speed)
   lead = ours.numerator * theirs.denominator - theirs.numerator * ours.denominator
   lead > 0 or (lead == 0 and is_first_on_a_tie(run, other))
-}
-
-// A tie goes to the run that was recorded as slower, then the larger payload, the longer stop and
-// the longer time.
-pub spec fn is_first_on_a_tie(run: Measurement, other: Measurement) -> Bool {
-  (other.speed, run.payload, run.distance, time_rank(run))
-    > (run.speed, other.payload, other.distance, time_rank(other))
-}
-
-// On a tie, no time counts as shorter than any.
-pub spec fn time_rank(run: Measurement) -> Int {
-  if run.time is some(ms) { ms } else { -1 }
 }
 
 // An exact number of millimetres or milliseconds.
@@ -179,38 +168,6 @@ pub spec fn longest_stop(quantity: Quantity, rows: [Measurement], payload: Int, 
 // A stop is long in distance or in time. No claim draws the times of a table that lacks one.
 pub spec fn measured(quantity: Quantity, run: Measurement) -> Int {
   if quantity == :distance { run.distance } else { run.time else 0 }
-}
-
-pub spec fn is_timed(rows: [Measurement]) -> Bool {
-  every run in rows { run.time is not none }
-}
-
-// Whether a run is the one to name for a missing time.
-pub spec fn is_first_untimed(run: Measurement, rows: [Measurement]) -> Bool {
-  rows.has(run)
-    and run.time is none
-    and every other in rows { other.time is not none or not is_first_on_a_tie(other, run) }
-}
-
-// Whether a machine that kept its full speed for a run's whole time would get into the last
-// millimetre of its stop. That isn't asked of a run at rest, or with no time.
-pub spec fn is_possible(run: Measurement) -> Bool {
-  if run.speed > 0 and run.time is some(ms) {
-    run.speed * ms > 1000 * (run.distance - 1)
-  } else {
-    true
-  }
-}
-
-// Whether a run is the one to name for an impossible row.
-pub spec fn is_first_impossible(run: Measurement, rows: [Measurement]) -> Bool {
-  rows.has(run)
-    and not is_possible(run)
-    and every other in rows { is_possible(other) or not is_first_on_a_tie(other, run) }
-}
-
-pub spec fn same_rows(a: [Measurement], b: [Measurement]) -> Bool {
-  (every run in a { b.has(run) }) and every run in b { a.has(run) }
 }
 
 // A payload's curve depends only on which runs were measured with it.
