@@ -4,22 +4,21 @@
 // Each payload is interpolated by itself. If the rows were merged first, a light load's short stop
 // would pull the line down between two measurements of a heavy one.
 
+import ./loading { check_table, first_untimed }
 import ./measurement {
   Amount, Measurement, Millimetres, MillimetresPerSecond, Milliseconds, Quantity, TableError,
-  in_scan_order,
 }
 import ./ramp { Ramp, outranks_follows_rows, ramp_never_falls, ramps_for, rounding_keeps_rank }
 import ./specs/curves { is_blocking, is_named_before }
 import ./specs/tables {
-  is_fastest, is_first_impossible, is_first_on_a_tie, is_first_untimed, is_last, is_possible,
-  is_timed, last_in_any_order, reaches, time_rank,
+  is_first_impossible, is_first_untimed, is_last, is_possible, is_timed, reaches,
 }
 
 pub type Envelope {
   pub readonly measurements: List<Measurement>,
   // How much faster a stop may have been made, and still count at a speed that was measured.
   pub readonly tolerance: MillimetresPerSecond,
-  internal readonly ramps: List<Ramp>,
+  internal readonly distance_ramps: List<Ramp>,
   // The first row that lacks a time. If there is one, the table has no ramps of time.
   internal readonly untimed: Measurement?,
   internal readonly time_ramps: List<Ramp>,
@@ -28,8 +27,8 @@ pub type Envelope {
 }
   claim @last.speed > 0 and is_last(@last, @measurements)
   claim every run in @measurements { is_possible(run) }
-  claim @ramps.size == @measurements.size
-  claim every row, ramp in @ramps {
+  claim @distance_ramps.size == @measurements.size
+  claim every row, ramp in @distance_ramps {
     ramp.run == @measurements[row] and ramp.follows(:distance, @measurements, @tolerance)
   }
   claim (@untimed is none) == is_timed(@measurements)
@@ -61,90 +60,16 @@ pub fn Envelope.new(measurements: [Measurement], tolerance: MillimetresPerSecond
     reaches(measurements, 1) and is_first_impossible(run, measurements)
   }
 
-  last = find_last(measurements) else fail :empty
-  if last.speed == 0 { fail :never_moved(last.payload) }
-  if first_to_name(measurements.filter(run => run.is_impossible())) is some(run) {
-    fail :impossible_row(run)
-  }
-
-  ramps = ramps_for(:distance, measurements, tolerance)
-  untimed = first_to_name(measurements.filter(run => run.time is none))
+  last = check_table(measurements)
+  distance_ramps = ramps_for(:distance, measurements, tolerance)
+  untimed = first_untimed(measurements)
   time_ramps: List<Ramp> = if untimed is none {
     ramps_for(:time, measurements, tolerance)
   } else {
     []
   }
 
-  Envelope { measurements: copy measurements, tolerance, ramps, untimed, time_ramps, last }
-}
-
-// Returns the row that precedes all the others.
-fn first_to_name(measurements: [Measurement]) -> Measurement? {
-  claim (result is none) == measurements.is_empty()
-  claim if result is some(run) {
-    measurements.has(run) and every other in measurements { not is_first_on_a_tie(other, run) }
-  }
-
-  var first = try measurements.first()
-  for run in measurements {
-    if run.precedes(first) { first = run }
-  }
-
-  first
-}
-
-fn find_last(measurements: [Measurement]) -> Measurement? {
-  claim (result is none) == measurements.is_empty()
-  claim if result is some(last) { is_last(last, measurements) }
-
-  rows = in_scan_order(measurements)
-  var last = fastest_like(try rows.first(), rows)
-  for row, run in rows {
-    invariant rows.has(last) and is_fastest(last, rows)
-    invariant every earlier in rows[..row] { ends_no_later(last, earlier.payload, rows) }
-
-    // Every run of a payload has the same fastest one.
-    if row > 0 and run.payload == rows[row - 1].payload { continue }
-    fastest = fastest_like(run, rows)
-    if fastest.speed < last.speed or wins_tie(fastest, last) { last = fastest }
-  }
-
-  proof last_in_any_order(last, rows, measurements)
-  last
-}
-
-// Whether a payload reaches this run's speed, and has no run that would end the table in its place.
-spec fn ends_no_later(last: Measurement, payload: Int, rows: [Measurement]) -> Bool {
-  (any other in rows { other.payload == payload and other.speed >= last.speed })
-    and every other in rows {
-      if other.payload == payload and is_fastest(other, rows) { not wins_tie(other, last) }
-    }
-}
-
-// Returns the fastest run that has the same payload as this one.
-fn fastest_like(run: Measurement, measurements: [Measurement]) -> Measurement {
-  claim result == run or measurements.has(result)
-  claim result.payload == run.payload and is_fastest(result, measurements)
-  claim every other in measurements {
-    if other.payload == run.payload and other.speed == result.speed {
-      other.distance < result.distance
-        or (other.distance == result.distance and time_rank(other) <= time_rank(result))
-    }
-  }
-
-  var fastest = run
-  for other in measurements {
-    if other.payload != run.payload { continue }
-    if other.speed > fastest.speed or wins_tie(other, fastest) { fastest = other }
-  }
-
-  fastest
-}
-
-// Chooses between runs at the same speed, so that the order of a table's rows never matters.
-fn wins_tie(run: Measurement, other: Measurement) -> Bool {
-  if run.speed != other.speed { return false }
-  if run.distance != other.distance { run.distance > other.distance } else { run.precedes(other) }
+  Envelope { measurements: copy measurements, tolerance, distance_ramps, untimed, time_ramps, last }
 }
 
 // Returns none above the speed of `last`, where some payload's stopping distance isn't known.
@@ -163,7 +88,7 @@ pub fn Envelope.stopping_time(self, speed: MillimetresPerSecond) -> Milliseconds
 }
 
 internal fn Envelope.ramps_of(self, quantity: Quantity) -> [Ramp] {
-  if quantity == :distance { @ramps } else { @time_ramps }
+  if quantity == :distance { @distance_ramps } else { @time_ramps }
 }
 
 // Returns the ramp that sets the stopping distance, or the stopping time, at a speed.

@@ -40,9 +40,11 @@ internal type Quantity = distance | time
 // Millimetres of distance, or milliseconds of time.
 internal type Amount = Int where 0 <= it <= max_value
 
-// Chooses between rows that are equally good to name, so that their order in a table never matters.
-// The slower comes first, then the larger payload, the longer stop and the longer time.
-internal fn Measurement.precedes(self, other: Measurement) -> Bool {
+// These two orders break ties, so that a row's place in its table never matters.
+
+// For rows whose lines tie, that lack a time or that are impossible. The slower is named, and then
+// the larger payload, the longer stop and the longer time.
+internal fn Measurement.is_named_ahead_of(self, other: Measurement) -> Bool {
   if @speed != other.speed { return @speed < other.speed }
   if @payload != other.payload { return @payload > other.payload }
   if @distance != other.distance { return @distance > other.distance }
@@ -53,13 +55,11 @@ internal fn Measurement.precedes(self, other: Measurement) -> Bool {
   ours > theirs
 }
 
-// Loading scans the whole table for each row. In this order the processor can predict those scans'
-// branches, and in no order they take about eight times as long.
-internal fn in_scan_order(measurements: [Measurement]) -> List<Measurement> {
-  claim every run in result { measurements.has(run) }
-  claim every run in measurements { result.has(run) }
-
-  measurements.sorted_by(run => (run.payload, run.speed))
+// For rows that would end the table at the same speed. Here the longer stop counts before the
+// payload does.
+internal fn Measurement.ends_table_in_place_of(self, other: Measurement) -> Bool {
+  if @speed != other.speed { return false }
+  if @distance != other.distance { @distance > other.distance } else { @is_named_ahead_of(other) }
 }
 
 // Why a table can't be loaded.

@@ -1,6 +1,7 @@
 // What one measurement says about the stopping distance, or the stopping time, at other speeds.
 
-import ./measurement { Amount, Measurement, MillimetresPerSecond, Quantity, in_scan_order }
+import ./loading { in_scan_order }
+import ./measurement { Amount, Measurement, MillimetresPerSecond, Quantity }
 import ./specs/curves {
   counts_from, is_named_before, longest_stop, measured, speed_before, stop_before,
 }
@@ -142,7 +143,7 @@ pub fn Ramp.outranks(self, other: Ramp, speed: MillimetresPerSecond) -> Bool {
   ours = @exact_at(speed)
   theirs = other.exact_at(speed)
   lead = i128(ours.numerator) * theirs.denominator - i128(theirs.numerator) * ours.denominator
-  if lead != 0 { lead > 0 } else { @run.precedes(other.run) }
+  if lead != 0 { lead > 0 } else { @run.is_named_ahead_of(other.run) }
 }
 
 data Fraction { numerator: Int, denominator: Int } where numerator >= 0 and denominator > 0

@@ -55,7 +55,7 @@ data Saved { cap: SpeedCap }
 Saved is Json' ''
 
 # Tampering with a loaded envelope.
-rejected private-field '' 'envelope.ramps.clear()'
+rejected private-field '' 'envelope.distance_ramps.clear()'
 rejected private-field '' 'envelope.time_ramps.clear()'
 rejected private-field '' 'envelope.untimed = none'
 rejected private-field '' 'envelope.measurements.clear()'
