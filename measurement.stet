@@ -40,6 +40,15 @@ internal type Quantity = distance | time
 // Millimetres of distance, or milliseconds of time.
 internal type Amount = Int where 0 <= it <= max_value
 
+internal fn Measurement.amount(self, quantity: Quantity) -> Amount {
+  proved require quantity == :distance or @time is not none
+
+  match quantity {
+    :distance => @distance
+    :time => @time else panic("times are only drawn for a table that has them all")
+  }
+}
+
 // These two orders break ties, so that a row's place in its table never matters.
 
 // For rows whose lines tie, that lack a time or that are impossible. The slower is named, and then

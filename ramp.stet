@@ -1,10 +1,8 @@
 // What one measurement says about the stopping distance, or the stopping time, at other speeds.
 
-import ./loading { in_scan_order }
 import ./measurement { Amount, Measurement, MillimetresPerSecond, Quantity }
-import ./specs/curves {
-  counts_from, is_named_before, longest_stop, measured, speed_before, stop_before,
-}
+import ./points { Points }
+import ./specs/curves { counts_from, is_named_before, measured, speed_before, stop_before }
 import ./specs/tables { is_timed, same_rows }
 
 // A straight line up to a run's distance or time, between two neighbouring speeds that were
@@ -31,14 +29,14 @@ pub fn ramps_for(
     ramp.run == measurements[row] and ramp.follows(quantity, measurements, tolerance)
   }
 
-  sorted = in_scan_order(measurements)
-  points = sorted.map(run => point_of(quantity, run))
-  rows: ProofOnly<[Measurement]> = proof_only(sorted)
+  // Each ramp scans every point. They're sorted because that makes the scans far faster, and it
+  // changes no ramp.
+  points = Points.new(quantity, measurements)
   measurements.map(run => {
-    ramp = Ramp.up_to(quantity, run, points, tolerance, rows)
+    ramp = Ramp.up_to(run, points, tolerance)
 
     // Without this step the search is long, and in some users' programs it reaches its limit.
-    proof follows_in_any_order(quantity, ramp, sorted, measurements, tolerance)
+    proof follows_in_any_order(quantity, ramp, points.rows, measurements, tolerance)
     ramp
   })
 }
@@ -55,73 +53,33 @@ proof fn follows_in_any_order(
   claim ramp.follows(quantity, b, tolerance)
 }
 
-// Every ramp scans the whole table. These are smaller than rows, so a large one stays in the cache.
-data Point { speed: u32, amount: u32, payload: Int }
+fn Ramp.up_to(run: Measurement, points: Points, tolerance: MillimetresPerSecond) -> Ramp {
+  proved require points.quantity == :distance or run.time is not none
 
-fn point_of(quantity: Quantity, run: Measurement) -> Point {
-  proved require quantity == :distance or run.time is not none
+  claim result.run == run and result.follows(points.quantity, points.rows, tolerance)
 
-  amount = match quantity {
-    :distance => run.distance
-    :time => run.time else panic("times are only drawn for a table that has them all")
-  }
-
-  Point { speed: u32(run.speed), amount: u32(amount), payload: run.payload }
-}
-
-fn Ramp.up_to(
-  quantity: Quantity,
-  run: Measurement,
-  points: [Point],
-  tolerance: MillimetresPerSecond,
-  measurements: ProofOnly<[Measurement]>,
-) -> Ramp {
-  proved require quantity == :distance or (run.time is not none and is_timed(measurements))
-  proved require points.size == measurements.size
-  proved require every row, point in points { point == point_of(quantity, measurements[row]) }
-
-  claim result.run == run and result.follows(quantity, measurements, tolerance)
-
-  var slower: MillimetresPerSecond? = none, end_speed = run.speed
-  for row, other in points {
-    // The ramp lies between the slowest speed within the tolerance and the fastest below that.
-    invariant end_speed == counts_from(run, measurements[..row], tolerance)
-    invariant (slower else 0)
-      == speed_before(measurements[..row], run.payload, run.speed - tolerance)
-    invariant (slower is none) == every earlier in measurements[..row] {
-      earlier.payload != run.payload or earlier.speed >= run.speed - tolerance
-    }
-
-    if other.payload != run.payload { continue }
-    if run.speed <= Int(other.speed) + tolerance {
-      end_speed = min(end_speed, other.speed)
-    } else {
-      slower = max(slower else 0, other.speed)
-    }
-  }
+  stretch = points.stretch_for(run, tolerance)
+  start_speed = stretch.start else 0
+  end_amount = run.amount(points.quantity)
 
   // Brakes take time to bite at any speed, so a time never rises from standing still.
-  end_amount = point_of(quantity, run).amount
-  if quantity == :time and (slower is none or slower == 0) {
-    return Ramp { start_speed: 0, start_amount: end_amount, end_speed: 0, end_amount, run }
-  }
+  if points.quantity == :time and start_speed == 0 { return Ramp.level(run, end_amount) }
 
   // Standing still isn't a measured speed, so the tolerance brings no stop down to it.
-  start_speed = slower
-    else return Ramp { start_speed: 0, start_amount: 0, end_speed, end_amount, run }
-
-  var longest: Amount = 0
-  for row, other in points {
-    invariant longest
-      == longest_stop(quantity, measurements[..row], run.payload, start_speed + tolerance)
-
-    if other.payload == run.payload and other.speed <= start_speed + tolerance {
-      longest = max(longest, other.amount)
-    }
+  curve_at_start = if stretch.start is none {
+    0
+  } else {
+    points.longest_up_to(run.payload, start_speed + tolerance)
   }
 
   // If a slower run took longer to stop, its own ramp is the higher one, and this one is level.
-  Ramp { start_speed, start_amount: min(longest, end_amount), end_speed, end_amount, run }
+  start_amount = min(curve_at_start, end_amount)
+  Ramp { start_speed, start_amount, end_speed: stretch.end, end_amount, run }
+}
+
+// Returns a ramp that has its full amount at every speed, even 0.
+fn Ramp.level(run: Measurement, amount: Amount) -> Ramp {
+  Ramp { start_speed: 0, start_amount: amount, end_speed: 0, end_amount: amount, run }
 }
 
 // Returns 0 up to the start, which is left to the slower measurements' ramps.
