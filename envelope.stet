@@ -8,8 +8,7 @@ import ./loading { check_table, first_untimed }
 import ./measurement {
   Amount, Measurement, Millimetres, MillimetresPerSecond, Milliseconds, Quantity, TableError,
 }
-import ./ramp { Ramp, outranks_follows_rows, ramp_never_falls, ramps_for, rounding_keeps_rank }
-import ./specs/curves { is_blocking, is_named_before }
+import ./ramp { Ramp, ramp_never_falls, ramps_for, rounding_keeps_rank }
 import ./specs/tables {
   is_first_impossible, is_first_untimed, is_last, is_possible, is_timed, reaches,
 }
@@ -116,40 +115,6 @@ internal fn Envelope.highest_at(self, quantity: Quantity, speed: MillimetresPerS
   }
 
   highest
-}
-
-pub proof fn highest_is_blocking(
-  quantity: Quantity,
-  envelope: Envelope,
-  speed: MillimetresPerSecond,
-) {
-  require envelope.knows(quantity)
-
-  claim is_blocking(
-    quantity,
-    envelope.highest_at(quantity, speed).run,
-    envelope.measurements,
-    envelope.tolerance,
-    speed,
-  )
-
-  highest = envelope.highest_at(quantity, speed)
-
-  // No ramp outranks the highest, and ramps rank as their rows do.
-  prove every row, run in envelope.measurements {
-    not is_named_before(
-      quantity, run, highest.run, envelope.measurements, envelope.tolerance, speed,
-    )
-  } by {
-    outranks_follows_rows(
-      quantity,
-      envelope.ramps_of(quantity)[row],
-      highest,
-      envelope.measurements,
-      envelope.tolerance,
-      speed,
-    )
-  }
 }
 
 // Neither the stopping distance nor the stopping time ever decreases as speed rises.

@@ -4,11 +4,11 @@
 set -e
 . test/support/user.sh
 
-# That's all that a user gets, apart from proved.stet, which no program can import.
+# That's all that a user gets, apart from proved.stet and proved/, which no program can import.
 new_program
 mv deps/acme.speedcap "$scratch/speedcap"
 cd "$scratch/speedcap"
-rm proved.stet
+rm -r proved.stet proved
 
 stet_afresh prove
 no_search_was_long

@@ -6,7 +6,7 @@ set -e
 package=$PWD
 copy=$(mktemp -d)
 trap 'rm -rf "$copy"' EXIT
-cp -R ./*.stet specs "$copy"
+cp -R ./*.stet proved specs "$copy"
 cd "$copy"
 
 prove_with() {

@@ -1,13 +1,11 @@
-// The steady check's rules. Like proved.stet, this file is only here for its proofs.
+// When the steady check keeps the held speed, and that it keeps the ordinary check's rules too.
 
-must be proved
-
-import ./proved {
-  more_room_is_never_slower, more_tolerance_is_never_faster, other_payloads_never_raise_a_cap,
-}
-import ./speedcap {
+import ../speedcap {
   Answer, Conditions, Envelope, Measurement, MillimetresPerSecond, SpeedCap, fastest_allowed,
   passes, slower_passes_too, steady_allowed,
+}
+import ./cap_rules {
+  more_room_is_never_slower, more_tolerance_is_never_faster, other_payloads_never_raise_a_cap,
 }
 
 // The held speed is kept just when it's within the band of the ordinary cap, differs from it and

@@ -1,14 +1,11 @@
-// Neither the order of a table's rows nor a row that's given twice changes an answer. Like
-// proved.stet, this file is only here for its proofs.
+// Neither the order of a table's rows nor a row that's given twice changes an answer.
 
-must be proved
-
-import ./envelope { highest_is_blocking }
-import ./measurement { Quantity }
-import ./proved { is_never_higher }
-import ./specs/curves { is_blocking, is_named_before, line_height }
-import ./specs/tables { is_last, same_rows }
-import ./speedcap { Conditions, Envelope, Measurement, MillimetresPerSecond, fastest_allowed }
+import ../measurement { Quantity }
+import ../specs/curves { is_blocking, is_named_before, line_height }
+import ../specs/tables { is_last, same_rows }
+import ../speedcap { Conditions, Envelope, Measurement, MillimetresPerSecond, fastest_allowed }
+import ./envelope_rules { is_never_higher }
+import ./reason_rules { highest_is_blocking }
 
 // The tolerances may differ, here and in `same_end`.
 pub proof fn same_rejection(
@@ -74,6 +71,8 @@ pub proof fn same_answer(a: Envelope, b: Envelope, conditions: Conditions) {
     if a.knows(:time) { same_highest_row(:time, a, b, speed + 1) }
   }
 }
+
+// The rest are lemmas for those rules.
 
 proof fn same_highest_row(
   quantity: Quantity,
