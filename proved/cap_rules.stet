@@ -95,25 +95,11 @@ pub proof fn more_tolerance_is_never_faster(
   }
 }
 
-// The next five are about harm, and don't depend on how the envelope is drawn.
-
-// If any stop that was really measured at or below the cap happened again, it would end outside the
-// margin.
-pub proof fn no_measured_stop_reaches_the_margin(
-  envelope: Envelope,
-  conditions: Conditions,
-  run: Measurement,
-) {
-  require envelope.measurements.has(run)
-
-  claim if fastest_allowed(envelope, conditions) is :granted(cap) and run.speed <= cap.speed() {
-    1000 * (conditions.separation - run.distance) - cap.speed() * conditions.reaction_ms
-      >= 1000 * conditions.margin
-  }
-}
+// The rest are about harm, and don't depend on how the envelope is drawn.
 
 // A cap that's as fast as a run leaves room for the stop of any of its repeats, however short its
-// own was.
+// own was. A run counts as its own repeat, so any stop that was really measured at or below the cap
+// would end outside the margin.
 pub proof fn no_repeat_reaches_the_margin(
   envelope: Envelope,
   conditions: Conditions,

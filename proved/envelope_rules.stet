@@ -32,16 +32,9 @@ pub proof fn is_the_highest_curve(
   }
 }
 
-// The envelope is never below a measured point, at its speed or any higher one.
-pub proof fn covers_every_run(envelope: Envelope, run: Measurement, speed: MillimetresPerSecond) {
-  require envelope.measurements.has(run), run.speed <= speed
-
-  claim if envelope.stopping_distance(speed) is some(distance) { distance >= run.distance }
-  claim if envelope.stopping_time(speed) is some(time) { run.time is some(taken) and time >= taken }
-}
-
 // From a speed where a payload was measured, the envelope is never below a stop that this payload
-// made from up to the tolerance faster.
+// made from up to the tolerance faster. A run counts as its own repeat, so it's never below a
+// measured point either, at that speed or a higher one.
 pub proof fn covers_every_repeat(
   envelope: Envelope,
   run: Measurement,

@@ -1,6 +1,7 @@
 // Neither the order of a table's rows nor a row that's given twice changes an answer.
 
 import ../measurement { Quantity }
+import ../specs/answers { are_alike }
 import ../specs/curves { is_blocking, is_named_before, line_height }
 import ../specs/tables { is_last, same_rows }
 import ../speedcap { Conditions, Envelope, Measurement, MillimetresPerSecond, fastest_allowed }
@@ -50,12 +51,7 @@ pub proof fn same_envelope(a: Envelope, b: Envelope, speed: MillimetresPerSecond
 pub proof fn same_answer(a: Envelope, b: Envelope, conditions: Conditions) {
   require same_rows(a.measurements, b.measurements), a.tolerance == b.tolerance
 
-  claim match fastest_allowed(a, conditions) {
-    :granted(cap) => fastest_allowed(b, conditions) is :granted(other)
-      and other.speed() == cap.speed()
-      and other.limit() == cap.limit()
-    :refused(refusal) => fastest_allowed(b, conditions) is :refused(other) and other == refusal
-  }
+  claim are_alike(fastest_allowed(a, conditions), fastest_allowed(b, conditions))
 
   speed = fastest_allowed(a, conditions).allowed_speed()
   other_speed = fastest_allowed(b, conditions).allowed_speed()

@@ -1,16 +1,17 @@
 // When the steady check keeps the held speed, and that it keeps the ordinary check's rules too.
 
+import ../specs/answers { are_alike }
 import ../speedcap {
-  Answer, Conditions, Envelope, Measurement, MillimetresPerSecond, SpeedCap, fastest_allowed,
-  passes, slower_passes_too, steady_allowed,
+  Conditions, Envelope, Measurement, MillimetresPerSecond, SpeedCap, fastest_allowed, passes,
+  slower_passes_too, steady_allowed,
 }
 import ./cap_rules {
   more_room_is_never_slower, more_tolerance_is_never_faster, other_payloads_never_raise_a_cap,
 }
 
-// The held speed is kept just when it's within the band of the ordinary cap, differs from it and
-// still passes. Any other answer is the ordinary one.
-pub proof fn keeps_a_speed_that_still_passes(
+// The held speed is kept just when the ordinary cap is above it by no more than the band. Any other
+// answer is the ordinary one.
+pub proof fn keeps_a_speed_through_a_small_rise(
   envelope: Envelope,
   conditions: Conditions,
   held: SpeedCap?,
@@ -21,24 +22,29 @@ pub proof fn keeps_a_speed_that_still_passes(
 
   claim if ordinary is :granted(fastest)
       and held is some(earlier)
-      and 0 < (fastest.speed() - earlier.speed()).abs() <= band
-      and passes(envelope, conditions, earlier.speed()) {
+      and 0 < fastest.speed() - earlier.speed() <= band {
     steady is :granted(cap)
       and cap.speed() == earlier.speed()
       and cap.limit() == :kept_steady(fastest.speed())
+      and passes(envelope, conditions, earlier.speed())
   } else {
     are_alike(steady, ordinary)
   }
 }
 
-// Whether a caller can't tell two answers apart.
-spec fn are_alike(a: Answer, b: Answer) -> Bool {
-  match a {
-    :granted(cap) => b is :granted(other)
-      and other.speed() == cap.speed()
-      and other.conditions() == cap.conditions()
-      and other.limit() == cap.limit()
-    :refused(refusal) => b is :refused(other) and other == refusal
+// No band can hold back a fall. The ordinary cap is the fastest speed that passes, so keeping a
+// held speed above it would break the separation rule.
+pub proof fn a_fall_is_never_held_back(
+  envelope: Envelope,
+  conditions: Conditions,
+  held: SpeedCap,
+  band: MillimetresPerSecond,
+) {
+  spec ordinary = fastest_allowed(envelope, conditions)
+
+  claim if ordinary.allowed_speed() < held.speed() {
+    not passes(envelope, conditions, held.speed())
+      and are_alike(steady_allowed(envelope, conditions, held, band), ordinary)
   }
 }
 

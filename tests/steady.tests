@@ -158,14 +158,16 @@ test "the steady check matches a model, at every held speed and every band" (
     // The held cap comes from another table, which may be faster than this one.
     elsewhere = Envelope.new([run(speed, 0)], tolerance: 0)
     held = cap_of(fastest_allowed(elsewhere, simple.standing_at(5000)))
-    is_safe = model_passes(small.rows(), small.tolerance, conditions, speed)
+
+    // No speed above the ordinary cap passes, which is why only a rise can be held back.
+    expect model_passes(small.rows(), small.tolerance, conditions, speed)
+      == (speed <= speed_of(ordinary))
     for band in 0..=41 {
       answer = steady_allowed(envelope, conditions, held, band)
       match ordinary {
         :refused(refusal) => expect answer is :refused(other) and other == refusal
         :granted(cap) => {
-          // This is the ticket's rule, for a held speed that still passes.
-          is_kept = is_safe and 0 < (cap.speed() - speed).abs() <= band
+          is_kept = 0 < cap.speed() - speed <= band
           expect summary(answer)
             == if is_kept { (speed, :kept_steady(cap.speed())) } else { summary(ordinary) }
           expect cap_of(answer).conditions() == conditions
