@@ -29,7 +29,8 @@ pub data Conditions {
   reaction_ms: Milliseconds,
   margin: Millimetres,
   // How fast the person may come closer, in mm/s. It's a reading too, so it's any Int, and one
-  // that's out of range gets a refusal. It has no default, so that nobody skips it.
+  // that's out of range gets a refusal. It has no default, so that it isn't skipped, but Go and C
+  // fill in 0 if it's left out.
   approach_speed: Int,
 }
 
