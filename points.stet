@@ -44,6 +44,7 @@ pub fn Points.stretch_for(self, run: Measurement, tolerance: MillimetresPerSecon
 
   var start: MillimetresPerSecond? = none, end = run.speed
   for row, other in @sorted {
+    // The claims hold of the rows so far. Saying so spares a user's release the search for that.
     invariant end == counts_from(run, @rows[..row], tolerance)
     invariant (start else 0) == speed_before(@rows[..row], run.payload, run.speed - tolerance)
     invariant (start is none) == has_none_below(@rows[..row], run.payload, run.speed - tolerance)
@@ -69,6 +70,7 @@ pub fn Points.longest_up_to(self, payload: Int, speed: Int) -> Amount {
 
   var longest: Amount = 0
   for row, other in @sorted {
+    // As in `stretch_for`, this spares a user's release a search.
     invariant longest == longest_stop(@quantity, @rows[..row], payload, speed)
 
     if other.payload == payload and other.speed <= speed { longest = max(longest, other.amount) }
