@@ -66,11 +66,8 @@ fn Ramp.up_to(run: Measurement, points: Points, tolerance: MillimetresPerSecond)
   if points.quantity == :time and start_speed == 0 { return Ramp.level(run, end_amount) }
 
   // Standing still isn't a measured speed, so the tolerance brings no stop down to it.
-  curve_at_start = if stretch.start is none {
-    0
-  } else {
-    points.longest_up_to(run.payload, start_speed + tolerance)
-  }
+  curve_at_start =
+    stretch.start.map(speed => points.longest_up_to(run.payload, speed + tolerance)) else 0
 
   // If a slower run took longer to stop, its own ramp is the higher one, and this one is level.
   start_amount = min(curve_at_start, end_amount)
