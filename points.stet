@@ -46,8 +46,8 @@ pub fn Points.stretch_for(self, run: Measurement, tolerance: MillimetresPerSecon
   for row, other in @sorted {
     // The claims hold of the rows so far. Saying so spares a user's release the search for that.
     invariant end == counts_from(run, @rows[..row], tolerance)
-    invariant (start else 0) == speed_before(@rows[..row], run.payload, run.speed - tolerance)
-    invariant (start is none) == has_none_below(@rows[..row], run.payload, run.speed - tolerance)
+      and (start else 0) == speed_before(@rows[..row], run.payload, run.speed - tolerance)
+      and (start is none) == has_none_below(@rows[..row], run.payload, run.speed - tolerance)
 
     if other.payload != run.payload { continue }
     if run.speed <= Int(other.speed) + tolerance {
